@@ -1,0 +1,144 @@
+// The frame around one preset on the link. Every byte between the first and the last is a septet,
+// which is a byte with its top bit clear, and numbers are sent with their low septet first.
+//
+//   F0 7D      the start of a dump, and the maker's id
+//   1 septet   the model's id
+//   2 septets  the preset's size in bytes, once it's unpacked
+//   3 septets  the preset's index in its bank, from 0
+//   3 septets  how many presets the bank has
+//   payload    the preset, packed in eight septets for every seven bytes
+//   5 septets  the CRC-32C of all the septets before it
+//   F7         the end
+
+must not panic
+
+import crc
+
+const start_mark: u8 = 0xf0
+const maker_id: u8 = 0x7d
+const end_mark: u8 = 0xf7
+
+pub const header_size = 11
+pub const trailer_size = 6
+pub const max_preset_size = (1 << 14) - 1
+
+pub type ModelId = Int where 0 <= it < 1 << 7
+pub type PresetSize = Int where 0 <= it <= max_preset_size
+pub type PresetCount = Int where 0 <= it < 1 << 21
+
+pub data Header { model: ModelId, preset_size: PresetSize, index: PresetCount, count: PresetCount }
+
+pub table Damage | message: Str {
+  cut_short      | "it's cut short"
+  no_start       | "it doesn't start with F0 7D"
+  no_end         | "it doesn't end with F7"
+  top_bit        | "a byte inside it has its top bit set"
+  bad_checksum   | "its checksum is wrong"
+}
+
+pub fn payload_size(preset_size: PresetSize) -> Size { preset_size + (preset_size + 6) / 7 }
+
+pub fn total_size(preset_size: PresetSize) -> Size {
+  header_size + payload_size(preset_size) + trailer_size
+}
+
+// Whether these bytes are exactly one undamaged dump, with this header.
+pub spec fn is_intact(bytes: [u8], header: Header) -> Bool {
+  end = bytes.size - 1
+  bytes.size == 17 + header.preset_size + header.preset_size.ceil_div(7)
+    and bytes[0] == 0xf0
+    and bytes[1] == 0x7d
+    and bytes[end] == 0xf7
+    and (every at in 1..end { bytes[at] < 128 })
+    and bytes[2] == header.model
+    and bytes[3] + 128 * bytes[4] == header.preset_size
+    and bytes[5] + 128 * (bytes[6] + 128 * bytes[7]) == header.index
+    and bytes[8] + 128 * (bytes[9] + 128 * bytes[10]) == header.count
+    and bytes[end - 5] + 128 * (
+      bytes[end - 4] + 128 * (bytes[end - 3] + 128 * (bytes[end - 2] + 128 * bytes[end - 1]))
+    ) == crc.crc32c(0, bytes[1..end - 5])
+}
+
+// Checks the dump that `bytes` starts with, and returns its header.
+pub fn verify(bytes: [u8]) -> Header fails Damage {
+  claim if succeeds {
+    total_size(result.preset_size) <= bytes.size
+      and is_intact(bytes[..total_size(result.preset_size)], result)
+  }
+
+  claim every header: Header {
+    size = total_size(header.preset_size)
+    if size <= bytes.size and is_intact(bytes[..size], header) { succeeds and result == header }
+  }
+
+  if bytes.size < header_size { fail :cut_short }
+  if bytes[0] != start_mark or bytes[1] != maker_id { fail :no_start }
+  if bytes[3] >= 128 or bytes[4] >= 128 { fail :top_bit }
+
+  preset_size = two_septets(bytes, 3)
+  whole = bytes.slice(0, total_size(preset_size)) else fail :cut_short
+  if not whole[1..whole.size - 1].is_ascii() { fail :top_bit }
+  if whole[whole.size - 1] != end_mark { fail :no_end }
+
+  trailer = whole.size - trailer_size
+  checksum = two_septets(whole, trailer) + three_septets(whole, trailer + 2) * (1 << 14)
+  if checksum != crc.crc32c(0, whole[1..trailer]) { fail :bad_checksum }
+
+  Header {
+    model: whole[2],
+    preset_size,
+    index: three_septets(whole, 5),
+    count: three_septets(whole, 8),
+  }
+}
+
+// Writes the header and the trailer around a payload that's already in place.
+pub fn seal(edit bytes: [u8], header: Header) {
+  require bytes.size == total_size(header.preset_size)
+  require bytes[header_size..bytes.size - trailer_size].is_ascii()
+
+  claim is_intact(bytes, header)
+  claim every at in header_size..bytes.size - trailer_size { bytes[at] == (old bytes)[at] }
+
+  bytes[0] = start_mark
+  bytes[1] = maker_id
+  bytes[2] = u8(header.model)
+  put_two_septets(edit bytes, 3, header.preset_size)
+  put_three_septets(edit bytes, 5, header.index)
+  put_three_septets(edit bytes, 8, header.count)
+
+  trailer = bytes.size - trailer_size
+  checksum = Int(crc.crc32c(0, bytes[1..trailer]))
+  put_two_septets(edit bytes, trailer, checksum % (1 << 14))
+  put_three_septets(edit bytes, trailer + 2, checksum / (1 << 14))
+  bytes[bytes.size - 1] = end_mark
+}
+
+// No change to a single byte turns an intact dump into another.
+pub proof fn one_wrong_byte_shows(bytes: [u8], header: Header, at: Int, byte: u8, other: Header) {
+  require is_intact(bytes, header), 0 <= at < bytes.size, byte != bytes[at]
+
+  claim not is_intact(bytes.with_item_at(at, byte), other)
+
+  trailer = bytes.size - trailer_size
+  if 1 <= at < trailer {
+    prove bytes.with_item_at(at, byte)[1..trailer] == bytes[1..trailer].with_item_at(at - 1, byte)
+    crc.crc32c_shows_change(0, bytes[1..trailer], at - 1, byte)
+  }
+}
+
+inline fn two_septets(bytes: [u8], at: Size) -> Int { Int(bytes[at]) + Int(bytes[at + 1]) * 128 }
+
+inline fn three_septets(bytes: [u8], at: Size) -> Int {
+  Int(bytes[at]) + two_septets(bytes, at + 1) * 128
+}
+
+inline fn put_two_septets(edit bytes: [u8], at: Size, number: Size) {
+  bytes[at] = u8(number % 128)
+  bytes[at + 1] = u8(number / 128)
+}
+
+inline fn put_three_septets(edit bytes: [u8], at: Size, number: Size) {
+  bytes[at] = u8(number % 128)
+  put_two_septets(edit bytes, at + 1, number / 128)
+}
