@@ -1,0 +1,17 @@
+// Presets are worked on 32 at a time, with one preset in each lane of a vector. All of them have
+// the same layout, so one shift, comparison or lookup handles a parameter in all 32.
+
+pub const lane_count = 32
+
+pub type Lane = Int where 0 <= it < lane_count
+
+// The same byte of every preset.
+pub type Row = [u8; lane_count]
+
+pub const zero_row: Row = [0; lane_count]
+
+pub inline fn row_of(byte_in: fn(Lane) -> u8) -> Row {
+  var row = [u8(0); lane_count]
+  for lane in 0..lane_count { row[lane] = byte_in(lane) }
+  row
+}

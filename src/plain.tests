@@ -1,0 +1,16 @@
+// Slow and obvious versions of the formats, for the tests to compare the vector code with. Nothing
+// here calls the program's own code.
+
+pub fn pack(bytes: [u8]) -> List<u8> {
+  var payload = List<u8>()
+  for group in bytes.chunks(7) {
+    var top_bits = 0
+    for i, byte in group { top_bits += Int(byte) / 128 * 2.pow(i) }
+    payload.push(u8(top_bits))
+    for byte in group { payload.push(byte % 128) }
+  }
+
+  payload
+}
+
+expect pack([0x80, 1, 2, 3, 4, 5, 0xff, 7, 0x88]) == [0x41, 0, 1, 2, 3, 4, 5, 0x7f, 2, 7, 8]
