@@ -1,12 +1,20 @@
 // Presets are worked on 32 at a time, with one preset in each lane of a vector. All of them have
 // the same layout, so one shift, comparison or lookup handles a parameter in all 32.
 
+import masks
+
 pub const lane_count = 32
 
 pub type Lane = Int where 0 <= it < lane_count
 
 // The same byte of every preset.
 pub type Row = [u8; lane_count]
+
+// The same field of every preset, as it's stored.
+pub type Codes = [u16; lane_count]
+
+// A bit for each lane.
+pub type LaneSet = u32
 
 pub const zero_row: Row = [0; lane_count]
 
@@ -15,3 +23,11 @@ pub inline fn row_of(byte_in: fn(Lane) -> u8) -> Row {
   for lane in 0..lane_count { row[lane] = byte_in(lane) }
   row
 }
+
+pub inline fn codes_of(code_in: fn(Lane) -> u16) -> Codes {
+  var codes = [u16(0); lane_count]
+  for lane in 0..lane_count { codes[lane] = code_in(lane) }
+  codes
+}
+
+pub inline fn lanes_where(holds: fn(Lane) -> Bool) -> LaneSet { masks.bitmask_x32(holds) }

@@ -1,0 +1,43 @@
+// A run of bits in one or two of a preset's bytes.
+
+import ./lanes { Codes, Row, codes_of, row_of }
+
+pub type Shift = Int where 0 <= it < 8
+pub type Width = Int where 1 <= it <= 16
+
+// A field that fits in one byte has that as both its low and its high byte.
+pub data Field { low_byte: Size, high_byte: Size, shift: Shift, width: Width }
+  where shift + width <= 16, (shift + width > 8) == (low_byte != high_byte)
+
+// The largest code that the field can hold.
+pub inline fn Field.mask(self) -> u16 { u16(0xffff) >> (16 - @width) }
+
+// The position of each of the field's bits in the preset, as 8 * byte + bit.
+pub fn Field.bits(self) -> List<Int> {
+  List.filled_by(@width, i => {
+    bit = @shift + i
+    if bit < 8 { 8 * @low_byte + bit } else { 8 * @high_byte + bit - 8 }
+  })
+}
+
+pub inline fn Field.read(self, rows: [Row]) -> Codes {
+  low = rows[@low_byte]
+  high = rows[@high_byte]
+  (shift, mask) = (@shift, @mask())
+  codes_of(lane => ((u16(low[lane]) | (u16(high[lane]) << 8)) >> shift) & mask)
+}
+
+// Stores the low bits of each code, and leaves the bits around the field alone.
+pub inline fn Field.write(self, edit rows: [Row], codes: Codes) {
+  shift = @shift
+  mask = @mask() <<% shift
+  words = codes_of(lane => codes[lane] <<% shift)
+  merge(edit rows[@low_byte], row_of(lane => u8.wrap(words[lane])), u8.wrap(mask))
+  if @high_byte != @low_byte {
+    merge(edit rows[@high_byte], row_of(lane => u8(words[lane] >> 8)), u8(mask >> 8))
+  }
+}
+
+inline fn merge(edit row: Row, bytes: Row, mask: u8) {
+  row = row_of(lane => (row[lane] & ~mask) | (bytes[lane] & mask))
+}
