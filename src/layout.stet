@@ -1,0 +1,77 @@
+// What a designer says about one model: where each parameter is, and which values it may hold.
+
+import ./dump { ModelId, PresetSize }
+import ./field { Field }
+import ./lanes { Codes, LaneSet, lanes_where }
+import ./lookup { Lookup }
+
+pub data Layout {
+  model: Text,
+  id: ModelId,
+  preset_size: PresetSize,
+  name: NameField = NameField { at: 0, length: 0 },
+  parameters: List<Parameter> = [],
+}
+
+// The bytes of a preset's name, which is padded with spaces.
+pub data NameField { at: PresetSize, length: PresetSize }
+
+pub data Parameter {
+  name: Text,
+  field: Field,
+  values: Values,
+  default_code: u16,  // for a preset that brings no value of its own
+}
+
+pub type Values = number(Range) | choice(Choice)
+
+// The codes count up from `low_code`, and wrap at the field's width. That covers unsigned, biased
+// and two's complement numbers alike.
+pub data Range { low: i32, high: i32, low_code: u16, mask: u16 }
+  where low <= high, Int(high) - low <= mask
+
+pub data Choice { options: List<Option>, known: Lookup }
+pub data Option { name: Text, code: u8 }
+
+// How many steps there are from the lowest value to the highest.
+pub inline fn Range.span(self) -> u16 { u16(Int(@high) - @low) }
+
+// How many steps a code is above the lowest value.
+pub inline fn Range.step_of(self, code: u16) -> u16 { (code -% @low_code) & @mask }
+
+pub fn Range.value_of(self, code: u16) -> Int { Int(@low) + @step_of(code) }
+
+pub fn Range.code_of(self, value: i32) -> u16 {
+  require @low <= value <= @high
+
+  (@low_code +% u16(Int(value) - @low)) & @mask
+}
+
+pub fn Choice.of(take options: List<Option>) -> Choice {
+  known = Lookup.of_set(options.map(option => option.code))
+  Choice { options, known }
+}
+
+pub fn Choice.code_of(self, name: Str) -> u8? {
+  @options.first_where(option => option.name == name)?.code
+}
+
+// The lanes whose code stands for none of the parameter's values.
+pub inline fn Parameter.invalid_lanes(self, codes: Codes) -> LaneSet {
+  match @values {
+    :number(range) => {
+      span = range.span()
+      lanes_where(lane => range.step_of(codes[lane]) > span)
+    }
+    :choice(choice) => ~choice.known.has(codes)
+  }
+}
+
+// The value that a code stands for, in the layout's words.
+pub fn Parameter.describe(self, code: u16) -> Text {
+  match @values {
+    :number(range) => "{range.value_of(code)}"
+    :choice(choice) =>
+      choice.options.first_where(option => option.code == code)?.name else "code {code}"
+  }
+}

@@ -1,0 +1,180 @@
+// Reads a layout from its text, and refuses one that contradicts itself.
+
+import ./dump
+import ./field { Field }
+import ./layout { Choice, Layout, NameField, Option, Parameter, Range, Values }
+import ./words { Words, mistake, parse_name, parse_number }
+
+pub data BadLayout { line_number: Int, message: Text }
+
+pub fn parse(text: Str) -> Layout fails BadLayout {
+  var draft: Draft? = none
+  for index, line in text.trim_prefix("\u{feff}").lines() {
+    var line_words = Words.of(line)
+    if line_words.is_empty() { continue }
+
+    {
+      if edit draft is some(started) {
+        started.add_line(edit line_words)
+      } else {
+        draft = read_model(edit line_words)
+      }
+
+      line_words.finish()
+    } catch e {
+      fail BadLayout { line_number: index + 1, message: e.message }
+    }
+  }
+
+  finished = draft else fail BadLayout { line_number: 1, message: "the layout is empty" }
+  finished.layout
+}
+
+type Draft {
+  layout: Layout,
+  positions: Map<Text, Size> = Map(),  // of the parameters, by name
+  owners: Map<Int, Text> = Map(),      // of the bits that are taken
+}
+
+fn read_model(edit line: Words) -> Draft {
+  line.keyword("model")
+  model = line.name("the model's name")
+  line.keyword("id")
+  id = line.number("an id", 0, 127)
+  line.keyword("size")
+  preset_size = line.number("a size", 1, dump.max_preset_size)
+  Draft { layout: Layout { model, id, preset_size } }
+}
+
+fn Draft.add_line(edit self, edit line: Words) {
+  keyword = line.next("a keyword")
+  match keyword {
+    "name" => @add_name(edit line)
+    "number" => @add_parameter(edit line, read_range)
+    "choice" => @add_parameter(edit line, read_options)
+    else => fail mistake("a line can't start with `{keyword}` here")
+  }
+}
+
+fn Draft.add_name(edit self, edit line: Words) {
+  if @layout.name.length > 0 { fail mistake("a preset has only one name") }
+
+  line.keyword("at")
+  at = line.number("a byte", 0, @layout.preset_size - 1)
+  line.keyword("length")
+  length = line.number("a length", 1, @layout.preset_size - at)
+  @take_bits(List.filled_by(8 * length, i => 8 * at + i), "the name")
+  @layout.name = NameField { at, length }
+}
+
+fn Draft.add_parameter(
+  edit self,
+  edit line: Words,
+  read_values: fn(edit Words, Field) -> Values fails words.Mistake,
+) {
+  name = line.name("the parameter's name")
+  if @positions.has(name) { fail mistake("{name} is declared twice") }
+
+  place = read_field(edit line, @layout.preset_size)
+  @take_bits(place.bits(), name)
+  values = read_values(edit line, place)
+  line.keyword("default")
+  default_code = read_code(edit line, values)
+
+  @positions[name] = @layout.parameters.size
+  @layout.parameters.push(Parameter { name, field: place, values, default_code })
+}
+
+fn Draft.take_bits(edit self, bits: [Int], owner: Str) {
+  for bit in bits {
+    if @owners.get(bit) is some(other) {
+      fail mistake("{owner} overlaps {other} in byte {bit / 8}")
+    }
+
+    @owners[bit] = owner
+  }
+}
+
+// Reads BYTE:WIDTH or BYTE.BIT:WIDTH, and perhaps `big-endian`.
+fn read_field(edit line: Words, preset_size: Size) -> Field {
+  word = line.next("a place")
+  (start, some(width_text)) =
+    word.cut(':') else fail mistake("expected a place such as 12:7 or 12.4:3, but found `{word}`")
+  (byte_text, bit_text) = start.cut('.')
+  byte = parse_number(byte_text, "a byte", 0, preset_size - 1)
+  shift = parse_number(bit_text else "0", "a bit", 0, 7)
+  width = parse_number(width_text, "a width", 1, 16 - shift)
+  is_big_endian = line.accept("big-endian")
+
+  if shift + width <= 8 {
+    if is_big_endian {
+      fail mistake("{word} is in one byte, so it can't be big-endian")
+    }
+
+    return Field { low_byte: byte, high_byte: byte, shift, width }
+  }
+
+  if byte + 1 == preset_size { fail mistake("{word} runs past the end of the preset") }
+  (low_byte, high_byte) = if is_big_endian { (byte + 1, byte) } else { (byte, byte + 1) }
+  Field { low_byte, high_byte, shift, width }
+}
+
+// Reads LOW..HIGH, and perhaps `bias N`.
+fn read_range(edit line: Words, place: Field) -> Values {
+  word = line.next("a range")
+  (low_text, some(high_text)) =
+    word.cut_text("..") else fail mistake("expected a range such as 0..127, but found `{word}`")
+  low = parse_number(low_text, "a lowest value", i32.min_value(), i32.max_value())
+  high = parse_number(high_text, "a highest value", low, i32.max_value())
+  has_bias = line.accept("bias")
+  bias = if has_bias { line.number("a bias", i32.min_value(), i32.max_value()) } else { 0 }
+
+  mask = place.mask()
+  is_twos_complement = low < 0 and not has_bias
+  least_stored = if is_twos_complement { -(Int(mask) + 1) / 2 } else { 0 }
+  (least, most) = (least_stored - bias, least_stored + mask - bias)
+  if low < least or high > most {
+    fail mistake("{word} doesn't fit its field, which holds {least}..{most}")
+  }
+
+  :number(Range { low: i32(low), high: i32(high), low_code: u16.wrap(low + bias) & mask, mask })
+}
+
+// Reads [NAME NAME=CODE …]. An option with no code gets the one after the option before it.
+fn read_options(edit line: Words, place: Field) -> Values {
+  if place.width > 8 { fail mistake("a choice is at most 8 bits wide") }
+
+  line.keyword("[")
+  var options = List<Option>(), code = 0
+  while not line.accept("]") {
+    word = line.next("an option or `]`")
+    (name_text, code_text) = word.cut('=')
+    name = parse_name(name_text)
+    if code_text is some(digits) { code = parse_number(digits, "a code", 0, place.mask()) }
+    if code > place.mask() { fail mistake("the field has no code left for {name}") }
+    for other in options {
+      if other.name == name { fail mistake("{name} is listed twice") }
+      if other.code == code {
+        fail mistake("{other.name} and {name} both have code {code}")
+      }
+    }
+
+    options.push(Option { name, code: u8(code) })
+    code += 1
+  }
+
+  :choice(Choice.of(options))
+}
+
+// Reads one of a parameter's values, and returns its code.
+fn read_code(edit line: Words, values: Values) -> u16 {
+  match values {
+    :number(range) => range.code_of(i32(line.number("a value", range.low, range.high)))
+    :choice(choice) => read_option(edit line, choice)
+  }
+}
+
+fn read_option(edit line: Words, choice: Choice) -> u8 {
+  name = line.next("an option")
+  choice.code_of(name) else fail mistake("`{name}` isn't one of the options")
+}
