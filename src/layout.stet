@@ -67,11 +67,14 @@ pub inline fn Parameter.invalid_lanes(self, codes: Codes) -> LaneSet {
   }
 }
 
-// The value that a code stands for, in the layout's words.
-pub fn Parameter.describe(self, code: u16) -> Text {
+// Adds the value that a valid code stands for, in the layout's words.
+pub fn Parameter.write_value(self, code: u16, edit out: Text) {
   match @values {
-    :number(range) => "{range.value_of(code)}"
-    :choice(choice) =>
-      choice.options.first_where(option => option.code == code)?.name else "code {code}"
+    :number(range) => out.add_int(range.value_of(code))
+    :choice(choice) => {
+      option =
+        choice.options.first_where(option => option.code == code) else panic("the code is valid")
+      out.add(option.name)
+    }
   }
 }

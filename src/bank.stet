@@ -1,0 +1,79 @@
+// A bank is the dumps of its presets, one after another. This module decides whether one is sound.
+
+import ./batch { Batch }
+import ./dump { Header, PresetCount }
+import ./lanes { lane_count }
+import ./layout { Layout }
+
+// Only `verify` makes one, so code that takes a Bank never sees a damaged dump.
+pub check Bank { pub layout: read Layout, pub bytes: [u8], pub count: PresetCount }
+
+pub type BadBank = empty | other_model(Header) | damaged(index: Size, Flaw) | trailing_bytes(Size)
+
+pub type Flaw = frame(dump.Damage) | missing | misplaced | invalid_code(parameter: Text, code: u16)
+
+pub fn BadBank.message(self, layout: Layout) -> Text {
+  match self {
+    :empty => "it's empty"
+    :other_model(header) => "its presets have id {header.model} and size {header.preset_size}, "
+      + "but {layout.model}'s have id {layout.id} and size {layout.preset_size}"
+    :damaged(index, flaw) =>
+      "dump {index + 1}, at byte {index * dump.total_size(layout.preset_size)}: {flaw.message()}"
+    :trailing_bytes(at) => "there's more after the last dump, at byte {at}"
+  }
+}
+
+fn Flaw.message(self) -> Text {
+  match self {
+    :frame(damage) => damage.message
+    :missing => "it's missing"
+    :misplaced => "it's out of order, or from another bank"
+    :invalid_code(parameter, code) => "{parameter} has code {code}, which the layout doesn't allow"
+  }
+}
+
+pub fn verify(layout: read Layout, bytes: [u8]) -> Bank fails BadBank {
+  if bytes.is_empty() { fail :empty }
+
+  header = dump.verify(bytes) catch damage { fail :damaged(0, :frame(damage)) }
+  if header.model != layout.id or header.preset_size != layout.preset_size {
+    fail :other_model(header)
+  }
+
+  stride = dump.total_size(layout.preset_size)
+  var presets = Batch(layout)
+  for first in 0..header.count by lane_count {
+    end = min(first + lane_count, header.count)
+    for index in first..end { verify_frame(bytes, Header { ..header, index }) }
+    presets.load(layout, bytes[first * stride..min(header.count * stride, bytes.size)])
+    verify_values(layout, presets, first)
+  }
+
+  if bytes.size > header.count * stride { fail :trailing_bytes(header.count * stride) }
+  Bank { layout, bytes, count: header.count }
+}
+
+// Unpacks the presets from `first` on, as many as a batch holds.
+pub fn Bank.load(self, first: PresetCount, edit presets: Batch) {
+  presets.load(@layout, @bytes[first * dump.total_size(@layout.preset_size)..])
+}
+
+fn verify_frame(bytes: [u8], expected: Header) fails BadBank {
+  index = expected.index
+  start = index * dump.total_size(expected.preset_size)
+  if start >= bytes.size { fail :damaged(index, :missing) }
+
+  header = dump.verify(bytes[start..]) catch damage { fail :damaged(index, :frame(damage)) }
+  if header != expected { fail :damaged(index, :misplaced) }
+}
+
+simd fn verify_values(layout: Layout, presets: Batch, first: PresetCount) fails BadBank {
+  used = presets.lanes()
+  for index, parameter in layout.parameters {
+    invalid = parameter.invalid_lanes(presets.codes[index]) & used
+    if invalid != 0 {
+      lane = invalid.trailing_zeros()
+      fail :damaged(first + lane, :invalid_code(parameter.name, presets.codes[index][lane]))
+    }
+  }
+}

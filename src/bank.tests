@@ -1,0 +1,68 @@
+import ./layout_parser
+import ./plain
+
+const tiny = layout_parser.parse("""
+  model Tiny id 3 size 2
+  number tune 0:8 -50..50 default 0
+  choice wave 1:5 [saw square=17] default saw
+  """)
+
+const dump_size = 20
+
+fn bank_of(count: Size) -> List<u8> { plain.bank(3, List.filled_by(count, i => [u8(i % 50), 17])) }
+
+fn verdict(bytes: [u8]) -> Text {
+  bank = verify(tiny, bytes) catch e { return e.message(tiny) }
+  "{bank.count} presets"
+}
+
+test "a sound bank is accepted, at the edges of a batch" {
+  count = each(1, 31, 32, 33, 64, 65)
+  expect verdict(bank_of(count)) == "{count} presets"
+}
+
+test "any flipped bit, lost byte or extra byte is noticed, and so is a cut" {
+  bytes = bank_of(3)
+  for at in 0..bytes.size {
+    for bit in 0..8 {
+      var flipped = copy bytes
+      flipped[at] ^= u8(1) << bit
+      expect verdict(flipped).starts_with("dump {at / dump_size + 1}, ")
+    }
+
+    expect verify(tiny, bytes[..at] + bytes[at + 1..]) fails :damaged(_, _)
+    expect verify(tiny, concat([bytes[..at], [0], bytes[at..]])) fails :damaged(_, _)
+    if at > 0 {
+      expect verdict(bytes[..at]).starts_with("dump {at / dump_size + 1}, ")
+    }
+  }
+}
+
+test "whole dumps can't be lost, repeated, added or taken from another model" {
+  bytes = bank_of(3)
+  misplaced = "dump 2, at byte 20: it's out of order, or from another bank"
+  foreign = plain.bank(4, [[0, 0], [0, 0], [0, 0]])
+  expect verdict([]) == "it's empty"
+  expect verdict(bytes[20..]) == "dump 1, at byte 0: it's out of order, or from another bank"
+  expect verdict(bytes[..40]) == "dump 3, at byte 40: it's missing"
+  expect verdict(bytes[..20] + bytes[40..]) == misplaced
+  expect verdict(bytes[..20] + bytes) == misplaced
+  expect verdict(bytes[..20] + foreign[20..]) == misplaced
+  expect verdict(bytes + bytes) == "there's more after the last dump, at byte 60"
+}
+
+test "a bank for another model is refused" {
+  expect verdict(plain.bank(4, [[0, 0]]))
+    == "its presets have id 4 and size 2, but Tiny's have id 3 and size 2"
+  expect verify(tiny, plain.bank(3, [[0, 0, 0]])) fails :other_model(_)
+}
+
+test "a value that the layout doesn't allow is damage, even under a good checksum" {
+  sound: List<List<u8>> = List.filled(40, [206, 0])
+  expect verdict(plain.bank(3, sound + [[205, 0]]))
+    == "dump 41, at byte 800: tune has code 205, which the layout doesn't allow"
+  expect verdict(plain.bank(3, [[51, 0]]))
+    == "dump 1, at byte 0: tune has code 51, which the layout doesn't allow"
+  expect verdict(plain.bank(3, [[0, 1]]))
+    == "dump 1, at byte 0: wave has code 1, which the layout doesn't allow"
+}
