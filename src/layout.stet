@@ -30,7 +30,12 @@ pub type Values = number(Range) | choice(Choice)
 pub data Range { low: i32, high: i32, low_code: u16, mask: u16 }
   where low <= high, Int(high) - low <= mask
 
-pub data Choice { options: List<Option>, known: Lookup }
+pub data Choice {
+  options: List<Option>,
+  known: Lookup,                       // the options' codes
+  substitutes: Map<Text, u8> = Map(),  // the code to use for an option that only other models have
+}
+
 pub data Option { name: Text, code: u8 }
 
 // How many steps there are from the lowest value to the highest.

@@ -52,6 +52,7 @@ fn Draft.add_line(edit self, edit line: Words) {
     "name" => @add_name(edit line)
     "number" => @add_parameter(edit line, read_range)
     "choice" => @add_parameter(edit line, read_options)
+    "substitute" => @add_substitute(edit line)
     else => fail mistake("a line can't start with `{keyword}` here")
   }
 }
@@ -83,6 +84,27 @@ fn Draft.add_parameter(
 
   @positions[name] = @layout.parameters.size
   @layout.parameters.push(Parameter { name, field: place, values, default_code })
+}
+
+// Reads CHOICE FOREIGN -> OPTION.
+fn Draft.add_substitute(edit self, edit line: Words) {
+  name = line.next("a choice")
+  position = @position_of(name)
+  if edit @layout.parameters[position].values is :choice(choice) {
+    foreign = line.name("another model's option")
+    if choice.code_of(foreign) is not none { fail mistake("{name} has {foreign} itself") }
+    if choice.substitutes.has(foreign) { fail mistake("{foreign} already has a substitute") }
+
+    line.keyword("->")
+    code = read_option(edit line, choice)
+    choice.substitutes[foreign] = code
+  } else {
+    fail mistake("{name} isn't a choice")
+  }
+}
+
+fn Draft.position_of(self, name: Str) -> Size {
+  @positions.get(name) else fail mistake("no parameter above this line is named `{name}`")
 }
 
 fn Draft.take_bits(edit self, bits: [Int], owner: Str) {

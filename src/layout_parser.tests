@@ -89,6 +89,15 @@ test "each option has its own name and code" {
   expect refusal("choice c 0:2 [] default a") == "`a` isn't one of the options"
 }
 
+test "a substitute replaces another model's option with one of this model's" {
+  above = "choice c 0:2 [a b] default a\nnumber n 1:1 0..1 default 0\nsubstitute c x -> b\n"
+  expect refusal(above + "substitute d y -> a") == "no parameter above this line is named `d`"
+  expect refusal(above + "substitute n y -> a") == "n isn't a choice"
+  expect refusal(above + "substitute c b -> a") == "c has b itself"
+  expect refusal(above + "substitute c x -> a") == "x already has a substitute"
+  expect refusal(above + "substitute c y -> x") == "`x` isn't one of the options"
+}
+
 test "a mistake comes with its line" {
   expect parse("# nothing") fails BadLayout { line_number: 1, message: "the layout is empty" }
   expect parse("\r\n\r\nname at 0") fails BadLayout {

@@ -1,0 +1,85 @@
+// Turns one model's codes for a parameter into another's.
+
+import ./lanes { Codes, LaneSet, codes_of, lanes_where }
+import ./layout { Choice, Parameter, Range }
+import ./lookup { Lookup }
+
+pub type Conversion = clip(Clip) | translate(Translation)
+
+// Returns none if one parameter is a number and the other is a choice.
+pub fn Conversion.between(source: Parameter, target: Parameter) -> Conversion? {
+  match (source.values, target.values) {
+    (:number(from), :number(to)) => :clip(Clip.between(from, to))
+    (:choice(from), :choice(to)) =>
+      :translate(Translation.between(from, to, u8(target.default_code)))
+    else => none
+  }
+}
+
+// Sets `converted`, and returns the lanes in which it isn't the same value.
+pub inline fn Conversion.apply(self, codes: Codes, edit converted: Codes) -> LaneSet {
+  match self {
+    :clip(clip) => {
+      converted = codes_of(lane => clip.convert(codes[lane]))
+      if clip.ranges_overlap {
+        lanes_where(lane => clip.is_outside(codes[lane]))
+      } else {
+        ~LaneSet(0)
+      }
+    }
+    :translate(translation) => {
+      found = translation.codes.get(codes)
+      converted = codes_of(lane => found[lane])
+      translation.inexact.has(codes)
+    }
+  }
+}
+
+// A number keeps its value if the target's range has it, and otherwise goes to the nearer end. The
+// source's steps from `first_step` to `last_step` become the target's codes from `first_code` on.
+pub type Clip {
+  from: Range,
+  to_mask: u16,
+  first_step: u16,
+  last_step: u16,
+  first_code: u16,
+  ranges_overlap: Bool,
+}
+
+fn Clip.between(from: Range, to: Range) -> Clip {
+  Clip {
+    from,
+    to_mask: to.mask,
+    first_step: u16(Int(to.low.clamp(from.low, from.high)) - from.low),
+    last_step: u16(Int(to.high.clamp(from.low, from.high)) - from.low),
+    first_code: to.code_of(from.low.clamp(to.low, to.high)),
+    ranges_overlap: from.low <= to.high and to.low <= from.high,
+  }
+}
+
+inline fn Clip.convert(self, code: u16) -> u16 {
+  step = min(max(@from.step_of(code), @first_step), @last_step)
+  (step -% @first_step +% @first_code) & @to_mask
+}
+
+inline fn Clip.is_outside(self, code: u16) -> Bool {
+  @from.step_of(code) -% @first_step > @last_step -% @first_step
+}
+
+// An option becomes the target's option of the same name, or else the target's substitute for it,
+// or else the target's default.
+pub type Translation { codes: Lookup, inexact: Lookup }
+
+fn Translation.between(from: Choice, to: Choice, default_code: u8) -> Translation {
+  codes = from.options.map(
+    option => (
+      option.code,
+      to.code_of(option.name) else to.substitutes.get(option.name) else default_code,
+    )
+  )
+  missing = from.options.filter(option => to.code_of(option.name) is none)
+  Translation {
+    codes: Lookup.of(codes),
+    inexact: Lookup.of_set(missing.map(option => option.code)),
+  }
+}
