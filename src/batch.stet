@@ -1,6 +1,6 @@
 // Up to 32 presets of one model, unpacked and side by side.
 
-import ./dump
+import ./dump { Header, PresetCount }
 import ./lanes { Codes, Lane, LaneSet, Row, first_lanes, lane_count }
 import ./layout { Layout }
 import ./septets
@@ -27,6 +27,40 @@ pub simd fn Batch.load(edit self, layout: Layout, dumps: [u8]) {
   @size = min(dumps.size / stride, lane_count)
   septets.unpack(dumps[dump.header_size..], stride, edit @rows)
   for index, parameter in layout.parameters { @codes[index] = parameter.field.read(@rows) }
+}
+
+// Writes each parameter's codes into its field.
+pub simd fn Batch.store_codes(edit self, layout: Layout) {
+  for index, parameter in layout.parameters { parameter.field.write(edit @rows, @codes[index]) }
+}
+
+// Adds a dump for each preset, numbered from `first` in a bank of `count`.
+pub fn Batch.write_dumps(
+  self,
+  layout: Layout,
+  first: PresetCount,
+  count: PresetCount,
+  edit out: List<u8>,
+) {
+  stride = dump.total_size(layout.preset_size)
+  start = out.size
+
+  // A payload's overhang only reaches its trailer and the next header, which are written later.
+  prove septets.overhang <= dump.trailer_size + dump.header_size
+  out.grow_by(lane_count * stride + septets.overhang, 0)
+  septets.pack(@rows, stride, edit out[start + dump.header_size..])
+  out.truncate(start + @size * stride)
+
+  for lane in 0..@size {
+    header = Header {
+      model: layout.id,
+      preset_size: layout.preset_size,
+      index: first + lane,
+      count,
+    }
+
+    dump.seal(edit out[start + lane * stride..][..stride], header)
+  }
 }
 
 // Adds a preset's name in quotes, with any byte that could upset a terminal written as \xNN.

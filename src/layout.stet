@@ -11,6 +11,7 @@ pub data Layout {
   preset_size: PresetSize,
   name: NameField = NameField { at: 0, length: 0 },
   parameters: List<Parameter> = [],
+  positions: Map<Text, Size> = Map(),  // of the parameters, by name
 }
 
 // The bytes of a preset's name, which is padded with spaces.

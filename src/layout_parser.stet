@@ -32,8 +32,7 @@ pub fn parse(text: Str) -> Layout fails BadLayout {
 
 type Draft {
   layout: Layout,
-  positions: Map<Text, Size> = Map(),  // of the parameters, by name
-  owners: Map<Int, Text> = Map(),      // of the bits that are taken
+  owners: Map<Int, Text> = Map(),  // of the bits that are taken
 }
 
 fn read_model(edit line: Words) -> Draft {
@@ -74,7 +73,7 @@ fn Draft.add_parameter(
   read_values: fn(edit Words, Field) -> Values fails words.Mistake,
 ) {
   name = line.name("the parameter's name")
-  if @positions.has(name) { fail mistake("{name} is declared twice") }
+  if @layout.positions.has(name) { fail mistake("{name} is declared twice") }
 
   place = read_field(edit line, @layout.preset_size)
   @take_bits(place.bits(), name)
@@ -82,7 +81,7 @@ fn Draft.add_parameter(
   line.keyword("default")
   default_code = read_code(edit line, values)
 
-  @positions[name] = @layout.parameters.size
+  @layout.positions[name] = @layout.parameters.size
   @layout.parameters.push(Parameter { name, field: place, values, default_code })
 }
 
@@ -104,7 +103,7 @@ fn Draft.add_substitute(edit self, edit line: Words) {
 }
 
 fn Draft.position_of(self, name: Str) -> Size {
-  @positions.get(name) else fail mistake("no parameter above this line is named `{name}`")
+  @layout.positions.get(name) else fail mistake("no parameter above this line is named `{name}`")
 }
 
 fn Draft.take_bits(edit self, bits: [Int], owner: Str) {

@@ -34,7 +34,9 @@ test "a layout with each kind of field" {
   }
 
   name = NameField { at: 4, length: 4 }
-  expect parsed == Layout { model: "Wren", id: 7, preset_size: 8, name, parameters: [cutoff, wave] }
+  positions: Map<Text, Size> = Map.of_pairs([("cutoff", 0), ("wave", 1)])
+  expect parsed
+    == Layout { model: "Wren", id: 7, preset_size: 8, name, parameters: [cutoff, wave], positions }
 }
 
 fn default_code(line: Str) -> u16 { parse_lines(line).parameters[0].default_code }

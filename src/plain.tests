@@ -21,6 +21,10 @@ fn septets(number: Int, count: Int) -> List<u8> {
   List.filled_by(count, i => u8(number / 128.pow(i) % 128))
 }
 
+pub fn framed(body: [u8]) -> List<u8> {
+  concat([[0xf0], body, septets(crc.crc32c(0, body), 5), [0xf7]])
+}
+
 pub fn bank(model: Int, presets: [List<u8>]) -> List<u8> {
   var bytes = List<u8>()
   for index, preset in presets {
@@ -31,7 +35,7 @@ pub fn bank(model: Int, presets: [List<u8>]) -> List<u8> {
       septets(presets.size, 3),
       pack(preset),
     ])
-    bytes.append(concat([[0xf0], body, septets(crc.crc32c(0, body), 5), [0xf7]]))
+    bytes.append(framed(body))
   }
 
   bytes

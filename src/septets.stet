@@ -40,8 +40,10 @@ simd fn unpack_tiles(wire: [u8], stride: Stride, edit rows: [Row]) {
     tile = transpose(load_tile(wire[index * tile_septets..], stride))
     for group in 0..2 {
       for i in 0..7 {
+        // A short last group runs into F7 and F0, whose own top bits mustn't be kept.
         rows[index * tile_bytes + group * 7 + i] = row_of(
-          lane => tile[group * 8 + 1 + i][lane] | ((tile[group * 8][lane] <<% (7 - i)) & 0x80)
+          lane => (tile[group * 8 + 1 + i][lane] & 0x7f)
+            | ((tile[group * 8][lane] <<% (7 - i)) & 0x80)
         )
       }
     }
