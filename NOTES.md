@@ -11,4 +11,4 @@
 4. A damaged dump is never migrated.
 5. The target instrument is never sent a value that its layout doesn't allow.
 6. A modulation route never ends up moving some other parameter.
-7. A run that fails leaves my files as they were, and no run overwrites its own input.
+7. The new bank is never left half written, and never overwrites an input.

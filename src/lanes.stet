@@ -33,3 +33,5 @@ pub inline fn codes_of(code_in: fn(Lane) -> u16) -> Codes {
 pub inline fn lanes_where(holds: fn(Lane) -> Bool) -> LaneSet { masks.bitmask_x32(holds) }
 
 pub fn first_lanes(count: Size) -> LaneSet { u32((1 << count) - 1) }
+
+pub fn has_lane(set: LaneSet, lane: Lane) -> Bool { (set >> lane) & 1 == 1 }

@@ -7,16 +7,28 @@ import ./bank { Bank }
 import ./layout { Layout }
 import ./layout_parser
 import ./listing
+import ./migrator { Wanted }
+import ./plan { Conflict, Plan }
+import ./report
 
 // Moves banks of synthesizer presets from one model to another.
 type Command =
-  | show(bank: cli.File, Show)  // print the values of every preset
+  | migrate(bank: cli.File, Migrate)  // convert a bank, and report what changes
+  | show(bank: cli.File, Show)        // print the values of every preset
+
+data Migrate {
+  from: cli.File,  // the layout of the bank's model
+  to: cli.File,    // the layout of the target model
+  out: cli.File?,  // where to save the new bank. Without it, only the report is made
+  quiet: Bool,     // print only the totals
+}
 
 data Show {
   layout: cli.File,  // the layout of the bank's model
 }
 
 Command is cli.Cli
+Migrate is cli.Cli { out as "-o --out", quiet as "-q --quiet" }
 
 table Trouble | exit_code: u8 {
   bad_bank    | 1
@@ -39,7 +51,52 @@ fn main() -> u8 {
 
 fn run(command: Command) {
   match command {
+    :migrate(file, options) => migrate(file, options)
     :show(file, options) => show(file, options)
+  }
+}
+
+fn migrate(file: cli.File, options: Migrate) {
+  plan = Plan(read_layout(options.from), read_layout(options.to)) catch Conflict(conflict) {
+    fail failure(:bad_request, conflict.message())
+  }
+
+  bytes = read_bytes(file)
+  source = verify_bank(file, plan.source, bytes)
+  if options.out is some(out) { protect_inputs(out, [file, options.from, options.to]) }
+  write_results(plan, source, options) catch e { fail failure(:lost_output, "{e.unquoted()}") }
+}
+
+// The totals come last, so they're only printed once the new bank is safe.
+fn write_results(plan: Plan, source: Bank, options: Migrate) {
+  wanted = Wanted { dumps: options.out is not none, report: not options.quiet }
+  io.with_stdout(print => {
+    var changed: Size = 0
+    if options.out is some(out) {
+      io.save_with(out.path(), save => {
+        changed = migrator.migrate(plan, source, wanted, piece => {
+          save(piece.dumps)
+          print(piece.report)
+        })
+      })
+    } else {
+      changed = migrator.migrate(plan, source, wanted, piece => print(piece.report))
+    }
+
+    print(report.summary(plan, source.count, changed))
+  })
+}
+
+// A migration can lose values, so it mustn't replace what it was made from.
+fn protect_inputs(out: cli.File, inputs: [cli.File]) {
+  for input in inputs {
+    is_input = io.is_same_file(out.path(), input.path()) catch e {
+      fail failure(:bad_request, "{e.unquoted()}")
+    }
+
+    if is_input {
+      fail failure(:bad_request, "--out would overwrite {input.text()}")
+    }
   }
 }
 
@@ -48,7 +105,7 @@ fn show(file: cli.File, options: Show) {
   bytes = read_bytes(file)
   source = verify_bank(file, model, bytes)
   io.with_stdout(print => listing.write(source, print)) catch e {
-    fail failure(:lost_output, "{e}")
+    fail failure(:lost_output, "{e.unquoted()}")
   }
 }
 

@@ -1,0 +1,62 @@
+// The report's wording.
+
+import ./changes { Change, Kind }
+import ./lanes { Lane, has_lane }
+import ./migration { Migration }
+import ./plan { Pair, Plan }
+
+// Adds a line for each preset of the batch that starts at `first`, and one below it for each
+// change.
+pub fn write_batch(plan: Plan, migration: Migration, found: [Change], first: Size, edit out: Text) {
+  changed = changes.changed_lanes(found)
+  for lane in 0..migration.before.size {
+    out.add("{first + lane + 1} ")
+    migration.before.write_name(plan.source, lane, edit out)
+    out.add(if has_lane(changed, lane) { ": changed\n" } else { ": unchanged\n" })
+
+    preset = Preset { plan, migration, lane }
+    for change in found {
+      if has_lane(change.lanes, lane) { preset.write_change(change.kind, edit out) }
+    }
+  }
+}
+
+pub fn summary(plan: Plan, count: Size, changed: Size) -> Text {
+  presets = count.with_noun("preset", "presets")
+  "{presets} from {plan.source.model} to {plan.target.model}: {count - changed} unchanged, {changed} changed\n"
+}
+
+// One preset, before and after.
+type Preset { plan: read Plan, migration: read Migration, lane: Lane }
+
+fn Preset.write_change(self, kind: Kind, edit out: Text) {
+  match kind {
+    :renamed => {
+      out.add("  renamed      ")
+      @migration.after.write_name(@plan.target, @lane, edit out)
+    }
+    :clipped(pair) => @write_both("  clipped      ", pair, edit out)
+    :substituted(pair) => @write_both("  substituted  ", pair, edit out)
+    :dropped(index) => @write_old("  dropped      ", index, edit out)
+  }
+
+  out.push('\n')
+}
+
+fn Preset.write_old(self, label: Str, index: Size, edit out: Text) {
+  out.add("{label}{@plan.source.parameters[index].name} ")
+  @write_old_value(index, edit out)
+}
+
+fn Preset.write_both(self, label: Str, pair: Pair, edit out: Text) {
+  @write_old(label, pair.source, edit out)
+  out.add(" -> ")
+  @plan.target.parameters[pair.target].write_value(
+    @migration.after.codes[pair.target][@lane],
+    edit out,
+  )
+}
+
+fn Preset.write_old_value(self, index: Size, edit out: Text) {
+  @plan.source.parameters[index].write_value(@migration.before.codes[index][@lane], edit out)
+}
