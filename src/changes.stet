@@ -7,26 +7,38 @@ import ./plan { Pair, Plan }
 // One kind of change, and the presets that it happened to.
 pub data Change { kind: Kind, lanes: LaneSet }
 
-pub type Kind = renamed | clipped(Pair) | substituted(Pair) | dropped(Size)
+pub type Kind =
+  | renamed
+  | clipped(Pair)
+  | substituted(Pair)
+  | deactivated(Pair)  // The value carried over, but has no effect in the target.
+  | activated(Pair)    // It had no effect in the source, and has one in the target.
+  | dropped(Size)
+  | added(Size)
 
 pub simd fn find(plan: Plan, migration: Migration) -> List<Change> {
+  was_active = migration.activity_before.active
+  is_active = migration.activity_after.active
+
   var changes = List<Change>()
   note(edit changes, :renamed, cut_names(plan, migration))
-
   for index, link in plan.links {
-    kind: Kind = if link.conversion is :clip(_) {
-      :clipped(link.pair)
+    pair = link.pair
+    (before, after, inexact) =
+      (was_active[pair.source], is_active[pair.target], migration.inexact[index])
+    altered: Kind = if link.conversion.method is :clip(_) {
+      :clipped(pair)
     } else {
-      :substituted(link.pair)
+      :substituted(pair)
     }
 
-    note(edit changes, kind, migration.inexact[index])
+    note(edit changes, altered, before & inexact)
+    note(edit changes, :deactivated(pair), before & ~after & ~inexact)
+    note(edit changes, :activated(pair), after & ~before)
   }
 
-  for index in plan.dropped {
-    note(edit changes, :dropped(index), migration.before.lanes())
-  }
-
+  for index in plan.dropped { note(edit changes, :dropped(index), was_active[index]) }
+  for index in plan.added { note(edit changes, :added(index), is_active[index]) }
   changes
 }
 

@@ -1,30 +1,42 @@
 // Turns one model's codes for a parameter into another's.
 
-import ./lanes { Codes, LaneSet, codes_of, lanes_where }
+import ./lanes { Codes, LaneSet, all_lanes, codes_of, lanes_where }
 import ./layout { Choice, Parameter, Range }
 import ./lookup { Lookup }
 
-pub type Conversion = clip(Clip) | translate(Translation)
+pub type Conversion { pub readonly method: Method, neutrals: Neutrals? }
+
+pub type Method = clip(Clip) | translate(Translation)
+
+// The codes of two different neutral values. One becomes the other, whatever the method says.
+data Neutrals { source: u16, target: u16 }
 
 // Returns none if one parameter is a number and the other is a choice.
 pub fn Conversion.between(source: Parameter, target: Parameter) -> Conversion? {
-  match (source.values, target.values) {
+  method: Method = match (source.values, target.values) {
     (:number(from), :number(to)) => :clip(Clip.between(from, to))
     (:choice(from), :choice(to)) =>
       :translate(Translation.between(from, to, u8(target.default_code)))
-    else => none
+    else => return none
   }
+
+  Conversion { method, neutrals: Neutrals.between(source, target) }
+}
+
+fn Neutrals.between(source: Parameter, target: Parameter) -> Neutrals? {
+  if (try source.neutral_value()) == (try target.neutral_value()) { return none }
+  Neutrals { source: source.default_code, target: target.default_code }
 }
 
 // Sets `converted`, and returns the lanes in which it isn't the same value.
 pub inline fn Conversion.apply(self, codes: Codes, edit converted: Codes) -> LaneSet {
-  match self {
+  inexact = match @method {
     :clip(clip) => {
       converted = codes_of(lane => clip.convert(codes[lane]))
       if clip.ranges_overlap {
         lanes_where(lane => clip.is_outside(codes[lane]))
       } else {
-        ~LaneSet(0)
+        all_lanes
       }
     }
     :translate(translation) => {
@@ -33,6 +45,10 @@ pub inline fn Conversion.apply(self, codes: Codes, edit converted: Codes) -> Lan
       translation.inexact.has(codes)
     }
   }
+
+  Neutrals { source, target } = @neutrals else return inexact
+  converted = codes_of(lane => if codes[lane] == source { target } else { converted[lane] })
+  inexact | lanes_where(lane => codes[lane] == source)
 }
 
 // A number keeps its value if the target's range has it, and otherwise goes to the nearer end. The

@@ -16,6 +16,7 @@ pub type Codes = [u16; lane_count]
 // A bit for each lane.
 pub type LaneSet = u32
 
+pub const all_lanes: LaneSet = 0xffff_ffff
 pub const zero_row: Row = [0; lane_count]
 
 pub inline fn row_of(byte_in: fn(Lane) -> u8) -> Row {

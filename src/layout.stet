@@ -21,8 +21,13 @@ pub data Parameter {
   name: Text,
   field: Field,
   values: Values,
-  default_code: u16,  // for a preset that brings no value of its own
+  default_code: u16,                 // for a preset that brings no value of its own
+  is_default_neutral: Bool = false,  // Its default sounds as if the parameter weren't there.
+  condition: Condition? = none,
 }
+
+// A parameter is in use only while an earlier choice has one of these options.
+pub data Condition { choice: Size, options: Lookup }
 
 pub type Values = number(Range) | choice(Choice)
 
@@ -83,4 +88,12 @@ pub fn Parameter.write_value(self, code: u16, edit out: Text) {
       out.add(option.name)
     }
   }
+}
+
+pub fn Parameter.neutral_value(self) -> Text? {
+  if not @is_default_neutral { return none }
+
+  var value = ""
+  @write_value(@default_code, edit value)
+  value
 }

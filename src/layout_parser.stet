@@ -2,7 +2,8 @@
 
 import ./dump
 import ./field { Field }
-import ./layout { Choice, Layout, NameField, Option, Parameter, Range, Values }
+import ./layout { Choice, Condition, Layout, NameField, Option, Parameter, Range, Values }
+import ./lookup { Lookup }
 import ./words { Words, mistake, parse_name, parse_number }
 
 pub data BadLayout { line_number: Int, message: Text }
@@ -78,11 +79,33 @@ fn Draft.add_parameter(
   place = read_field(edit line, @layout.preset_size)
   @take_bits(place.bits(), name)
   values = read_values(edit line, place)
-  line.keyword("default")
+  is_default_neutral = line.accept("neutral")
+  if not is_default_neutral { line.keyword("default") }
   default_code = read_code(edit line, values)
+  condition = if line.accept("when") { some(@read_condition(edit line)) } else { none }
 
   @layout.positions[name] = @layout.parameters.size
-  @layout.parameters.push(Parameter { name, field: place, values, default_code })
+  @layout.parameters.push(Parameter {
+    name,
+    field: place,
+    values,
+    default_code,
+    is_default_neutral,
+    condition,
+  })
+}
+
+// Reads CHOICE is [OPTION …].
+fn Draft.read_condition(self, edit line: Words) -> Condition {
+  name = line.next("a choice")
+  position = @position_of(name)
+  :choice(choice) = @layout.parameters[position].values else fail mistake("{name} isn't a choice")
+  line.keyword("is")
+  line.keyword("[")
+
+  var codes: List<u8> = [read_option(edit line, choice)]
+  while not line.accept("]") { codes.push(read_option(edit line, choice)) }
+  Condition { choice: position, options: Lookup.of_set(codes) }
 }
 
 // Reads CHOICE FOREIGN -> OPTION.

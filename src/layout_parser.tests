@@ -100,6 +100,14 @@ test "a substitute replaces another model's option with one of this model's" {
   expect refusal(above + "substitute c y -> x") == "`x` isn't one of the options"
 }
 
+test "a condition lists options of an earlier choice" {
+  start = "choice c 0:1 [a b] default a\nnumber n 1:1 0..1 default 0\nchoice d 2:1 [a] neutral a"
+  expect refusal("{start} when c is [a b]") == "accepted"
+  expect refusal("{start} when d is [a]") == "no parameter above this line is named `d`"
+  expect refusal("{start} when n is [0]") == "n isn't a choice"
+  expect refusal("{start} when c is [a x]") == "`x` isn't one of the options"
+}
+
 test "a mistake comes with its line" {
   expect parse("# nothing") fails BadLayout { line_number: 1, message: "the layout is empty" }
   expect parse("\r\n\r\nname at 0") fails BadLayout {

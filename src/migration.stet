@@ -1,5 +1,6 @@
 // Carries out a plan on one batch of presets at a time.
 
+import ./activity { Activity }
 import ./bank { Bank }
 import ./batch { Batch }
 import ./dump { PresetCount }
@@ -10,6 +11,8 @@ import ./plan { Plan }
 pub type Migration {
   pub readonly before: Batch,
   pub readonly after: Batch,
+  pub readonly activity_before: Activity,
+  pub readonly activity_after: Activity,
   pub readonly inexact: List<LaneSet>,  // for each of the plan's links
 }
 
@@ -17,6 +20,8 @@ pub fn Migration.new(plan: Plan) -> Migration {
   Migration {
     before: Batch(plan.source),
     after: Batch(plan.target),
+    activity_before: Activity(plan.source),
+    activity_after: Activity(plan.target),
     inexact: List.filled(plan.links.size, LaneSet(0)),
   }
 }
@@ -49,4 +54,6 @@ pub simd fn Migration.convert(edit self, plan: Plan, source: Bank, first: Preset
   }
 
   @after.store_codes(plan.target)
+  @activity_before.update(plan.source, @before.codes)
+  @activity_after.update(plan.target, @after.codes)
 }

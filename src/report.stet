@@ -37,7 +37,13 @@ fn Preset.write_change(self, kind: Kind, edit out: Text) {
     }
     :clipped(pair) => @write_both("  clipped      ", pair, edit out)
     :substituted(pair) => @write_both("  substituted  ", pair, edit out)
+    :deactivated(pair) => @write_both("  deactivated  ", pair, edit out)
+    :activated(pair) => @write_both("  activated    ", pair, edit out)
     :dropped(index) => @write_old("  dropped      ", index, edit out)
+    :added(index) => {
+      out.add("  added        {@plan.target.parameters[index].name} ")
+      @write_new_value(index, edit out)
+    }
   }
 
   out.push('\n')
@@ -51,12 +57,13 @@ fn Preset.write_old(self, label: Str, index: Size, edit out: Text) {
 fn Preset.write_both(self, label: Str, pair: Pair, edit out: Text) {
   @write_old(label, pair.source, edit out)
   out.add(" -> ")
-  @plan.target.parameters[pair.target].write_value(
-    @migration.after.codes[pair.target][@lane],
-    edit out,
-  )
+  @write_new_value(pair.target, edit out)
 }
 
 fn Preset.write_old_value(self, index: Size, edit out: Text) {
   @plan.source.parameters[index].write_value(@migration.before.codes[index][@lane], edit out)
+}
+
+fn Preset.write_new_value(self, index: Size, edit out: Text) {
+  @plan.target.parameters[index].write_value(@migration.after.codes[index][@lane], edit out)
 }

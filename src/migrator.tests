@@ -1,0 +1,63 @@
+import ./layout_parser { parse }
+import ./plain
+
+// Migrates a preset between two layouts with these lines, and returns what's reported below its
+// name.
+fn changes_of(from: Str, to: Str, preset: [u8]) -> Text {
+  plan =
+    Plan(parse("model Old id 1 size {preset.size}\n{from}"), parse("model New id 2 size 9\n{to}"))
+  bytes = plain.bank(1, [preset])
+  var text = ""
+  changed = migrate(
+    plan,
+    bank.verify(plan.source, bytes),
+    Wanted { dumps: true, report: true },
+    piece => text.add(piece.report),
+  )
+
+  lines = text.lines()
+  expect changed == Int(lines.size > 1)
+  expect lines[0].ends_with(if changed == 1 { ": changed" } else { ": unchanged" })
+  lines[1..].map(line => line.words().list().join(" ")).join("; ")
+}
+
+test "a name changes only if more than its padding is cut" {
+  expect changes_of("name at 0 length 4", "name at 1 length 3", "Pad ") == ""
+  expect changes_of("name at 0 length 4", "name at 1 length 3", "Pad2") == `renamed "Pad"`
+  expect changes_of("name at 0 length 4", "", "Pad ") == `renamed ""`
+}
+
+test "a parameter that only one model has is a change unless it's neutral" {
+  expect changes_of("number drive 0:4 0..9 default 3", "", [3]) == "dropped drive 3"
+  expect changes_of("number drive 0:4 0..9 neutral 3", "", [4]) == "dropped drive 4"
+  expect changes_of("number drive 0:4 0..9 neutral 3", "", [3]) == ""
+  expect changes_of("", "number drive 0:4 0..9 default 3", [0]) == "added drive 3"
+  expect changes_of("", "number drive 0:4 0..9 neutral 3", [0]) == ""
+}
+
+test "one model's neutral value becomes the other's" {
+  (twelve, sixteen) = ("number bits 0:5 1..12 neutral 12", "number bits 0:5 1..16 neutral 16")
+  expect changes_of(twelve, sixteen, [12]) == ""
+  expect changes_of(sixteen, twelve, [16]) == ""
+  expect changes_of(sixteen, twelve, [14]) == "clipped bits 14 -> 12"
+  expect changes_of(sixteen, twelve, [12]) == "deactivated bits 12 -> 12"
+}
+
+const with_pulse = """
+  choice osc 0:1 [off on] default on
+  choice wave 1:2 [saw pulse pwm] default saw when osc is [on]
+  number width 2:7 0..99 default 50 when wave is [pulse pwm]
+  """
+
+test "a value that isn't in use can be clipped without changing the sound" {
+  narrow = with_pulse.replace("0..99", "0..50")
+  expect changes_of(with_pulse, narrow, [1, each(1, 2), 80]) == "clipped width 80 -> 50"
+  expect changes_of(with_pulse, narrow, [1, 0, 80]) == ""
+  expect changes_of(with_pulse, narrow, [0, 1, 80]) == ""
+}
+
+test "the same value is a change if only one model uses it" {
+  always_used = with_pulse.replace(" when wave is [pulse pwm]", "")
+  expect changes_of(with_pulse, always_used, [1, 0, 80]) == "activated width 80 -> 80"
+  expect changes_of(always_used, with_pulse, [1, 0, 80]) == "deactivated width 80 -> 80"
+}
