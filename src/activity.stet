@@ -1,7 +1,7 @@
 // Works out which parameters have an effect on each preset's sound.
 
 import ./lanes { Codes, LaneSet, all_lanes, lanes_where }
-import ./layout { Layout, Parameter }
+import ./layout { Layout }
 
 // Each list has an item for each of the layout's parameters.
 pub type Activity {
@@ -23,11 +23,19 @@ pub simd fn Activity.update(edit self, layout: Layout, codes: [Codes]) {
       all_lanes
     }
 
-    @active[index] = @enabled[index] & ~neutral_lanes(parameter, codes[index])
+    @active[index] = @enabled[index] & ~parameter.neutral_lanes(codes[index])
   }
-}
 
-inline fn neutral_lanes(parameter: Parameter, codes: Codes) -> LaneSet {
-  code = parameter.default_code
-  if parameter.is_default_neutral { lanes_where(lane => codes[lane] == code) } else { 0 }
+  for route in layout.routes {
+    // No part of a route has an effect unless all three do.
+    live = @active[route.source] & @active[route.destination] & @active[route.depth]
+    for part in [route.source, route.destination, route.depth] { @active[part] = live }
+
+    // A route moves its destination off its neutral value, and so makes it active.
+    for destination in route.reachable {
+      code = u16(destination.code)
+      moved = live & lanes_where(lane => codes[route.destination][lane] == code)
+      @active[destination.parameter] |= moved & @enabled[destination.parameter]
+    }
+  }
 }

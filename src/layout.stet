@@ -12,6 +12,7 @@ pub data Layout {
   name: NameField = NameField { at: 0, length: 0 },
   parameters: List<Parameter> = [],
   positions: Map<Text, Size> = Map(),  // of the parameters, by name
+  routes: List<Route> = [],
 }
 
 // The bytes of a preset's name, which is padded with spaces.
@@ -24,10 +25,23 @@ pub data Parameter {
   default_code: u16,                 // for a preset that brings no value of its own
   is_default_neutral: Bool = false,  // Its default sounds as if the parameter weren't there.
   condition: Condition? = none,
+  route: Size? = none,  // the route that it's a part of
 }
 
 // A parameter is in use only while an earlier choice has one of these options.
 pub data Condition { choice: Size, options: Lookup }
+
+// A slot of the modulation matrix, by the positions of its three parameters.
+pub data Route {
+  name: Text,
+  source: Size,
+  destination: Size,
+  depth: Size,
+  reachable: List<Destination>,
+}
+
+// A code of a route's destination, and the position of the parameter that it moves.
+pub data Destination { code: u8, parameter: Size }
 
 pub type Values = number(Range) | choice(Choice)
 
@@ -76,6 +90,11 @@ pub inline fn Parameter.invalid_lanes(self, codes: Codes) -> LaneSet {
     }
     :choice(choice) => ~choice.known.has(codes)
   }
+}
+
+pub inline fn Parameter.neutral_lanes(self, codes: Codes) -> LaneSet {
+  code = @default_code
+  if @is_default_neutral { lanes_where(lane => codes[lane] == code) } else { 0 }
 }
 
 // Adds the value that a valid code stands for, in the layout's words.

@@ -2,9 +2,14 @@
 
 import ./dump
 import ./field { Field }
-import ./layout { Choice, Condition, Layout, NameField, Option, Parameter, Range, Values }
+import ./layout {
+  Choice, Condition, Destination, Layout, NameField, Option, Parameter, Range, Route, Values,
+}
 import ./lookup { Lookup }
 import ./words { Words, mistake, parse_name, parse_number }
+
+const modulated_part = "a route can't move a part of a route"
+const no_substitute = "a route's destination can't have a substitute"
 
 pub data BadLayout { line_number: Int, message: Text }
 
@@ -34,6 +39,7 @@ pub fn parse(text: Str) -> Layout fails BadLayout {
 type Draft {
   layout: Layout,
   owners: Map<Int, Text> = Map(),  // of the bits that are taken
+  modulated: Set<Size> = Set(),    // the parameters that some route can move
 }
 
 fn read_model(edit line: Words) -> Draft {
@@ -53,6 +59,7 @@ fn Draft.add_line(edit self, edit line: Words) {
     "number" => @add_parameter(edit line, read_range)
     "choice" => @add_parameter(edit line, read_options)
     "substitute" => @add_substitute(edit line)
+    "route" => @add_route(edit line)
     else => fail mistake("a line can't start with `{keyword}` here")
   }
 }
@@ -112,6 +119,11 @@ fn Draft.read_condition(self, edit line: Words) -> Condition {
 fn Draft.add_substitute(edit self, edit line: Words) {
   name = line.next("a choice")
   position = @position_of(name)
+  if @layout.parameters[position].route is some(route)
+      and @layout.routes[route].destination == position {
+    fail mistake(no_substitute)
+  }
+
   if edit @layout.parameters[position].values is :choice(choice) {
     foreign = line.name("another model's option")
     if choice.code_of(foreign) is not none { fail mistake("{name} has {foreign} itself") }
@@ -123,6 +135,43 @@ fn Draft.add_substitute(edit self, edit line: Words) {
   } else {
     fail mistake("{name} isn't a choice")
   }
+}
+
+// Reads NAME, and ties together NAME.source, NAME.destination and NAME.depth.
+fn Draft.add_route(edit self, edit line: Words) {
+  name = line.name("the route's name")
+  source = @position_of("{name}.source")
+  destination = @position_of("{name}.destination")
+  depth = @position_of("{name}.depth")
+  if @layout.parameters[source].route is not none { fail mistake("{name} is declared twice") }
+
+  reachable = @destinations_of(@layout.parameters[destination])
+  for each_destination in reachable { @modulated.add(each_destination.parameter) }
+  for part in [source, destination, depth] {
+    if @modulated.has(part) { fail mistake(modulated_part) }
+    @layout.parameters[part].route = @layout.routes.size
+  }
+
+  @layout.routes.push(Route { name, source, destination, depth, reachable })
+}
+
+// A destination that the target lacks falls to the neutral option, which switches its route off.
+// So there has to be one, and no substitute may come before it.
+fn Draft.destinations_of(self, parameter: Parameter) -> List<Destination> {
+  :choice(choice) = parameter.values else fail mistake("{parameter.name} isn't a choice")
+  if not parameter.is_default_neutral { fail mistake("{parameter.name} needs a neutral option") }
+  if not choice.substitutes.is_empty() { fail mistake(no_substitute) }
+
+  choice.options.filter(option => option.code != parameter.default_code).map(option => {
+    position = @position_of(option.name)
+    moved = @layout.parameters[position]
+    if moved.values is not :number(_) {
+      fail mistake("a route can't move {moved.name}, which isn't a number")
+    }
+
+    if moved.route is not none { fail mistake(modulated_part) }
+    Destination { code: option.code, parameter: position }
+  })
 }
 
 fn Draft.position_of(self, name: Str) -> Size {

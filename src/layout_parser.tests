@@ -108,6 +108,34 @@ test "a condition lists options of an earlier choice" {
   expect refusal("{start} when c is [a x]") == "`x` isn't one of the options"
 }
 
+fn route_lines(name: Str, destination: Str, byte: Int) -> Text {
+  """
+    choice {name}.source {byte}:1 [lfo] default lfo
+    choice {name}.destination {byte}.1:1 [off {destination}] neutral off
+    number {name}.depth {byte}.2:1 0..1 neutral 0
+
+    """
+}
+
+test "a route can be switched off, and moves only ordinary numbers" {
+  pitch = "number pitch 0:1 0..1 default 0\n"
+  parts = pitch + route_lines("m", "pitch", 1)
+  substitute = "substitute m.destination cutoff -> pitch\n"
+  expect refusal(parts + "route m") == "accepted"
+  expect refusal(parts + "route m\nroute m") == "m is declared twice"
+  expect refusal(parts + "route x") == "no parameter above this line is named `x.source`"
+  expect refusal(parts.replace("neutral off", "default off") + "route m")
+    == "m.destination needs a neutral option"
+  expect refusal(parts + each("route m\n{substitute}", "{substitute}route m")) == no_substitute
+  expect refusal(route_lines("m", "pich", 1) + "route m")
+    == "no parameter above this line is named `pich`"
+  expect refusal(route_lines("m", "m.source", 1) + "route m")
+    == "a route can't move m.source, which isn't a number"
+  expect refusal(
+    parts + route_lines("n", "m.depth", 2) + each("route m\nroute n", "route n\nroute m")
+  ) == modulated_part
+}
+
 test "a mistake comes with its line" {
   expect parse("# nothing") fails BadLayout { line_number: 1, message: "the layout is empty" }
   expect parse("\r\n\r\nname at 0") fails BadLayout {

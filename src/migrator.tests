@@ -61,3 +61,51 @@ test "the same value is a change if only one model uses it" {
   expect changes_of(with_pulse, always_used, [1, 0, 80]) == "activated width 80 -> 80"
   expect changes_of(always_used, with_pulse, [1, 0, 80]) == "deactivated width 80 -> 80"
 }
+
+const sound = "number pitch 0:4 0..9 default 0\nnumber noise 1:4 0..9 neutral 0\n"
+
+const with_route = sound + """
+  choice m.source 2:2 [off lfo touch] neutral off
+  choice m.destination 3:2 [off pitch noise] neutral off
+  number m.depth 4:8 -9..9 neutral 0
+  route m
+  """
+
+test "a lost route says why, once" {
+  no_noise = with_route.replace("[off pitch noise]", "[pitch off]").replace("-9..9", "0..5")
+  no_touch = with_route.replace(" touch", "")
+  expect changes_of(with_route, no_noise, [0, 1, 1, 2, 9])
+    == "lost route m from lfo to noise: no such destination"
+  expect changes_of(with_route, no_touch, [0, 0, 2, 1, 9])
+    == "lost route m from touch to pitch: no such source"
+  expect changes_of(with_route, sound, [0, 0, 1, 1, 9])
+    == "lost route m from lfo to pitch: no such slot"
+  expect changes_of(with_route, no_noise, [0, 0, 1, 1, 0xff])
+    == "lost route m from lfo to pitch: it has no effect there"
+}
+
+test "a route that survives can still have its parts changed" {
+  target =
+    with_route.replace(" touch", "").replace("-9..9", "0..5") + "\nsubstitute m.source touch -> lfo"
+  expect changes_of(with_route, target, [0, 0, 2, 1, 9])
+    == "substituted m.source touch -> lfo; clipped m.depth 9 -> 5"
+}
+
+test "a route that does nothing is no loss" {
+  var preset: List<u8> = [0, 0, 1, 1, 9]
+  preset[each(2, 3, 4)] = 0
+  expect changes_of(with_route, sound, preset) == ""
+}
+
+test "a neutral parameter is active while a route moves it" {
+  gated = "choice mix 8:1 [dry wet] neutral dry\n"
+    + with_route.replace("0..9 neutral 0", "0..9 neutral 0 when mix is [wet]")
+  expect changes_of(with_route, gated, [0, 0, 1, 1, 9]) == ""
+  expect changes_of(with_route, gated, [0, 0, 1, 2, 9]) == "deactivated noise 0 -> 0"
+}
+
+test "both layouts have to agree on what's a route" {
+  expect changes_of(with_route, with_route.replace("route m", ""), [
+    0, 0, 0, 0, 0,
+  ]) fails plan.Conflict(:different_roles("m.source"))
+}

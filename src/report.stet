@@ -44,6 +44,14 @@ fn Preset.write_change(self, kind: Kind, edit out: Text) {
       out.add("  added        {@plan.target.parameters[index].name} ")
       @write_new_value(index, edit out)
     }
+    :lost_route(index, cause) => {
+      route = @plan.source.routes[index]
+      out.add("  lost route   {route.name} from ")
+      @write_old_value(route.source, edit out)
+      out.add(" to ")
+      @write_old_value(route.destination, edit out)
+      out.add(": {cause.message}")
+    }
   }
 
   out.push('\n')
