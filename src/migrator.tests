@@ -1,3 +1,5 @@
+import random
+import ./instruments
 import ./layout_parser { parse }
 import ./plain
 
@@ -108,4 +110,52 @@ test "both layouts have to agree on what's a route" {
   expect changes_of(with_route, with_route.replace("route m", ""), [
     0, 0, 0, 0, 0,
   ]) fails plan.Conflict(:different_roles("m.source"))
+}
+
+fn migrate_whole(plan: Plan, bytes: [u8]) -> Piece {
+  var whole = Piece {}
+  changed = migrate(
+    plan,
+    bank.verify(plan.source, bytes),
+    Wanted { dumps: true, report: true },
+    piece => {
+      whole.dumps.extend(piece.dumps)
+      whole.report.add(piece.report)
+    },
+  )
+
+  Piece { ..whole, changed }
+}
+
+test "invented instruments get the dumps and verdicts that a plain model gives" (seed: u64) {
+  var rng = random.new(seed)
+  from = instruments.invent(edit rng, 1)
+  to = instruments.invent(edit rng, 2)
+  patches = List.filled_by(1 + rng.below(70), _ => from.any_patch(edit rng))
+  adopted = patches.map(patch => to.adopt(from, patch))
+  bytes = plain.bank(1, patches.map(patch => from.bytes_of(patch)))
+
+  plan = Plan(parse(from.layout()), parse(to.layout()))
+  whole = migrate_whole(plan, bytes)
+  expect whole.dumps == plain.bank(2, adopted.map(patch => to.bytes_of(patch)))
+  expect bank.verify(plan.target, whole.dumps) succeeds
+
+  verdicts = whole.report.lines().filter(line => not line.starts_with(" "))
+  expect verdicts.size == patches.size
+  expect whole.changed == verdicts.count(line => line.ends_with(": changed"))
+  for i, patch in patches {
+    is_same = patch.name == adopted[i].name and from.sound(patch) == to.sound(adopted[i])
+    expect verdicts[i]
+      == "{i + 1} \"{patch.name}\": {if is_same { "unchanged" } else { "changed" }}"
+
+    // A route that's still live moves what it moved before.
+    for route in instruments.routes {
+      if to.sound(adopted[i]).get("{route}.destination") is some(destination) {
+        expect patch.values.get("{route}.destination") == destination
+      }
+    }
+  }
+
+  own = migrate_whole(Plan(plan.source, plan.source), bytes)
+  expect own.dumps == bytes and own.changed == 0
 }
