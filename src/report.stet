@@ -23,7 +23,8 @@ pub fn write_batch(plan: Plan, migration: Migration, found: [Change], first: Siz
 
 pub fn summary(plan: Plan, count: Size, changed: Size) -> Text {
   presets = count.with_noun("preset", "presets")
-  "{presets} from {plan.source.model} to {plan.target.model}: {count - changed} unchanged, {changed} changed\n"
+  verdicts = "{(count - changed).with_commas()} unchanged, {changed.with_commas()} changed"
+  "{presets} from {plan.source.model} to {plan.target.model}: {verdicts}\n"
 }
 
 // One preset, before and after.
