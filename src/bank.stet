@@ -1,5 +1,6 @@
 // A bank is the dumps of its presets, one after another. This module decides whether one is sound.
 
+import parallel
 import ./batch { Batch }
 import ./dump { Header, PresetCount }
 import ./lanes { lane_count }
@@ -40,22 +41,34 @@ pub fn verify(layout: read Layout, bytes: [u8]) -> Bank fails BadBank {
     fail :other_model(header)
   }
 
-  stride = dump.total_size(layout.preset_size)
-  var presets = Batch(layout)
-  for first in 0..header.count by lane_count {
-    end = min(first + lane_count, header.count)
-    for index in first..end { verify_frame(bytes, Header { ..header, index }) }
-    presets.load(layout, bytes[first * stride..min(header.count * stride, bytes.size)])
-    verify_values(layout, presets, first)
-  }
+  share = batch.share_of_work(layout.preset_size)
+  parallel.each_index(header.count.ceil_div(share), i => {
+    verify_run(layout, bytes, header.count, i * share, min((i + 1) * share, header.count))
+  })
 
-  if bytes.size > header.count * stride { fail :trailing_bytes(header.count * stride) }
+  end = header.count * dump.total_size(layout.preset_size)
+  if bytes.size > end { fail :trailing_bytes(end) }
   Bank { layout, bytes, count: header.count }
 }
 
 // Unpacks the presets from `first` on, as many as a batch holds.
 pub fn Bank.load(self, first: PresetCount, edit presets: Batch) {
   presets.load(@layout, @bytes[first * dump.total_size(@layout.preset_size)..])
+}
+
+// Verifies the dumps from `start` up to `end`, in a bank of `count`.
+fn verify_run(layout: Layout, bytes: [u8], count: PresetCount, start: PresetCount, end: PresetCount)
+    fails BadBank {
+  for index in start..end {
+    verify_frame(bytes, Header { model: layout.id, preset_size: layout.preset_size, index, count })
+  }
+
+  stride = dump.total_size(layout.preset_size)
+  var presets = Batch(layout)
+  for first in start..end by lane_count {
+    presets.load(layout, bytes[first * stride..end * stride])
+    verify_values(layout, presets, first)
+  }
 }
 
 fn verify_frame(bytes: [u8], expected: Header) fails BadBank {

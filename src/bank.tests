@@ -66,3 +66,13 @@ test "a value that the layout doesn't allow is damage, even under a good checksu
   expect verdict(plain.bank(3, [[0, 1]]))
     == "dump 1, at byte 0: wave has code 1, which the layout doesn't allow"
 }
+
+test "the first damage is the one reported, whichever core finds it" {
+  share = batch.share_of_work(2)
+  count = 3 * share + 1
+  index = each(share - 1, share, 2 * share, count - 1)
+  var bytes = bank_of(count)
+  bytes[index * dump_size + 12] ^= 1
+  bytes[(count - 1) * dump_size + 13] ^= 1
+  expect verdict(bytes).starts_with("dump {index + 1}, ")
+}

@@ -1,6 +1,6 @@
 // Up to 32 presets of one model, unpacked and side by side.
 
-import ./dump { Header, PresetCount }
+import ./dump { Header, PresetCount, PresetSize }
 import ./lanes { Codes, Lane, LaneSet, Row, first_lanes, lane_count }
 import ./layout { Layout }
 import ./septets
@@ -9,6 +9,11 @@ pub data Batch {
   size: Int where 0 <= it <= lane_count,  // Any lanes after these hold nothing of use.
   rows: List<Row>,
   codes: List<Codes>,  // for each of the layout's parameters
+}
+
+// How many presets to give a core at a time: whole batches, with about 256 KB of dumps.
+pub fn share_of_work(preset_size: PresetSize) -> Size {
+  ((1 << 18) / dump.total_size(preset_size)).round_up(lane_count)
 }
 
 pub fn Batch.new(layout: Layout) -> Batch {

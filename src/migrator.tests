@@ -159,3 +159,16 @@ test "invented instruments get the dumps and verdicts that a plain model gives" 
   own = migrate_whole(Plan(plan.source, plan.source), bytes)
   expect own.dumps == bytes and own.changed == 0
 }
+
+test "pieces stay in order when there are more of them than workers" {
+  count = max_workers * batch.share_of_work(4000) + 1
+  presets = List.filled_by(count, i => concat([[u8(i % 251)], List.filled(3999, u8(0))]))
+  plan = Plan(
+    parse("model Old id 1 size 4000\nnumber n 0:8 0..255 default 0"),
+    parse("model New id 2 size 1\nnumber n 0:8 0..99 default 0"),
+  )
+
+  whole = migrate_whole(plan, plain.bank(1, presets))
+  expect whole.dumps == plain.bank(2, presets.map(preset => [min(preset[0], 99)].list()))
+  expect whole.changed == presets.count(preset => preset[0] > 99)
+}
