@@ -33,7 +33,23 @@ fn Flaw.message(self) -> Text {
   }
 }
 
+// Whether an intact dump with this header is at the place in the bank that its index gives.
+pub spec fn has_dump(bytes: [u8], header: Header) -> Bool {
+  size = dump.total_size(header.preset_size)
+  start = header.index * size
+  start + size <= bytes.size and dump.is_intact(bytes[start..][..size], header)
+}
+
 pub fn verify(layout: read Layout, bytes: [u8]) -> Bank fails BadBank {
+  claim if succeeds { result.bytes == bytes and identical(result.layout, layout) }
+  claim if succeeds {
+    bytes.size == result.count * dump.total_size(layout.preset_size)
+  }
+
+  claim if succeeds {
+    every index in 0..result.count { has_dump(bytes, layout.header(index, result.count)) }
+  }
+
   if bytes.is_empty() { fail :empty }
 
   header = dump.verify(bytes) catch damage { fail :damaged(0, :frame(damage)) }
@@ -41,10 +57,10 @@ pub fn verify(layout: read Layout, bytes: [u8]) -> Bank fails BadBank {
     fail :other_model(header)
   }
 
-  share = batch.share_of_work(layout.preset_size)
-  parallel.each_index(header.count.ceil_div(share), i => {
-    verify_run(layout, bytes, header.count, i * share, min((i + 1) * share, header.count))
-  })
+  verify_on_all_cores(layout, bytes, header.count)
+  prove if header.count > 0 {
+    has_dump(bytes, layout.header(header.count - 1, header.count))
+  }
 
   end = header.count * dump.total_size(layout.preset_size)
   if bytes.size > end { fail :trailing_bytes(end) }
@@ -56,12 +72,51 @@ pub fn Bank.load(self, first: PresetCount, edit presets: Batch) {
   presets.load(@layout, @bytes[first * dump.total_size(@layout.preset_size)..])
 }
 
+fn verify_on_all_cores(layout: Layout, bytes: [u8], count: PresetCount) fails BadBank {
+  claim if succeeds {
+    every index in 0..count { has_dump(bytes, layout.header(index, count)) }
+  }
+
+  share = batch.share_of_work(layout.preset_size)
+  problems =
+    parallel.filled_by(count.ceil_div(share), i => problem_in_share(layout, bytes, count, share, i))
+  for i, problem in problems {
+    invariant every index in 0..min(i * share, count) {
+      has_dump(bytes, layout.header(index, count))
+    }
+
+    if problem is some(first_problem) { fail first_problem }
+  }
+}
+
+fn problem_in_share(
+  layout: Layout,
+  bytes: [u8],
+  count: PresetCount,
+  share: Size,
+  i: Size,
+) -> BadBank? {
+  claim if result is none {
+    every index in i * share..min((i + 1) * share, count) {
+      has_dump(bytes, layout.header(index, count))
+    }
+  }
+
+  verify_run(layout, bytes, count, i * share, min((i + 1) * share, count)) catch problem {
+    return problem
+  }
+
+  none
+}
+
 // Verifies the dumps from `start` up to `end`, in a bank of `count`.
 fn verify_run(layout: Layout, bytes: [u8], count: PresetCount, start: PresetCount, end: PresetCount)
     fails BadBank {
-  for index in start..end {
-    verify_frame(bytes, Header { model: layout.id, preset_size: layout.preset_size, index, count })
+  claim if succeeds {
+    every index in start..end { has_dump(bytes, layout.header(index, count)) }
   }
+
+  for index in start..end { verify_frame(bytes, layout.header(index, count)) }
 
   stride = dump.total_size(layout.preset_size)
   var presets = Batch(layout)
@@ -72,6 +127,8 @@ fn verify_run(layout: Layout, bytes: [u8], count: PresetCount, start: PresetCoun
 }
 
 fn verify_frame(bytes: [u8], expected: Header) fails BadBank {
+  claim succeeds == has_dump(bytes, expected)
+
   index = expected.index
   start = index * dump.total_size(expected.preset_size)
   if start >= bytes.size { fail :damaged(index, :missing) }

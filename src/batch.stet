@@ -1,6 +1,6 @@
 // Up to 32 presets of one model, unpacked and side by side.
 
-import ./dump { Header, PresetCount, PresetSize }
+import ./dump { PresetCount, PresetSize }
 import ./lanes { Codes, Lane, LaneSet, Row, first_lanes, lane_count }
 import ./layout { Layout }
 import ./septets
@@ -47,6 +47,14 @@ pub fn Batch.write_dumps(
   count: PresetCount,
   edit out: List<u8>,
 ) {
+  require first + @size <= count
+
+  spec size = dump.total_size(layout.preset_size)
+  claim out.size == (old out).size + @size * size
+  claim every lane in 0..@size {
+    dump.is_intact(out[(old out).size + lane * size..][..size], layout.header(first + lane, count))
+  }
+
   stride = dump.total_size(layout.preset_size)
   start = out.size
 
@@ -57,14 +65,13 @@ pub fn Batch.write_dumps(
   out.truncate(start + @size * stride)
 
   for lane in 0..@size {
-    header = Header {
-      model: layout.id,
-      preset_size: layout.preset_size,
-      index: first + lane,
-      count,
+    invariant out.size == start + @size * stride
+    invariant every done in 0..lane {
+      dump.is_intact(out[start + done * stride..][..stride], layout.header(first + done, count))
     }
 
-    dump.seal(edit out[start + lane * stride..][..stride], header)
+    // allow(slow-guard): the packer isn't proved, so each payload's top bits are checked here.
+    dump.seal(edit out[start + lane * stride..][..stride], layout.header(first + lane, count))
   }
 }
 

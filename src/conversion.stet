@@ -82,6 +82,27 @@ inline fn Clip.is_outside(self, code: u16) -> Bool {
   @from.step_of(code) -% @first_step > @last_step -% @first_step
 }
 
+// A number becomes the nearest one that the target has, and counts as exact only if it's the same.
+pub proof fn clipping_is_right(from: Range, to: Range, code: u16) {
+  require from.value_of(code) <= from.high
+
+  spec clip = Clip.between(from, to)
+  spec converted = to.value_of(clip.convert(code))
+  claim converted == from.value_of(code).clamp(to.low, to.high)
+  claim (converted == from.value_of(code)) == (clip.ranges_overlap and not clip.is_outside(code))
+
+  spec first = u16(from.low.clamp(to.low, to.high) - to.low)
+  spec step = min(max(from.step_of(code), clip.first_step), clip.last_step)
+  steps_add_up(to.low_code, to.mask, first, step -% clip.first_step)
+}
+
+// Wrapping at a field's width doesn't disturb a sum of steps that fits in it.
+proof fn steps_add_up(low_code: u16, mask: u16, first: u16, more: u16) {
+  require (Int(mask) + 1).is_power_of_two(), first + more <= mask
+
+  claim (((more +% ((low_code +% first) & mask)) & mask) -% low_code) & mask == first + more by bits
+}
+
 // An option becomes the target's option of the same name, or else the target's substitute for it,
 // or else the target's default.
 pub type Translation { codes: Lookup, inexact: Lookup }

@@ -1,6 +1,6 @@
 // What a designer says about one model: where each parameter is, and which values it may hold.
 
-import ./dump { ModelId, PresetSize }
+import ./dump { Header, ModelId, PresetCount, PresetSize }
 import ./field { Field }
 import ./lanes { Codes, LaneSet, lanes_where }
 import ./lookup { Lookup }
@@ -48,7 +48,7 @@ pub type Values = number(Range) | choice(Choice)
 // The codes count up from `low_code`, and wrap at the field's width. That covers unsigned, biased
 // and two's complement numbers alike.
 pub data Range { low: i32, high: i32, low_code: u16, mask: u16 }
-  where low <= high, Int(high) - low <= mask
+  where low <= high, Int(high) - low <= mask, (Int(mask) + 1).is_power_of_two()
 
 pub data Choice {
   options: List<Option>,
@@ -57,6 +57,11 @@ pub data Choice {
 }
 
 pub data Option { name: Text, code: u8 }
+
+// The header of this model's dump at `index`, in a bank of `count`.
+pub fn Layout.header(self, index: PresetCount, count: PresetCount) -> Header {
+  Header { model: @id, preset_size: @preset_size, index, count }
+}
 
 // How many steps there are from the lowest value to the highest.
 pub inline fn Range.span(self) -> u16 { u16(Int(@high) - @low) }

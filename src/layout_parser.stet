@@ -17,7 +17,7 @@ pub fn parse(text: Str) -> Layout fails BadLayout {
   var draft: Draft? = none
   for index, line in text.trim_prefix("\u{feff}").lines() {
     var line_words = Words.of(line)
-    if line_words.is_empty() { continue }
+    if line_words.remaining() == 0 { continue }
 
     {
       if edit draft is some(started) {
@@ -111,7 +111,12 @@ fn Draft.read_condition(self, edit line: Words) -> Condition {
   line.keyword("[")
 
   var codes: List<u8> = [read_option(edit line, choice)]
-  while not line.accept("]") { codes.push(read_option(edit line, choice)) }
+  while not line.accept("]") {
+    decreases line.remaining()
+
+    codes.push(read_option(edit line, choice))
+  }
+
   Condition { choice: position, options: Lookup.of_set(codes) }
 }
 
@@ -240,6 +245,8 @@ fn read_options(edit line: Words, place: Field) -> Values {
   line.keyword("[")
   var options = List<Option>(), code = 0
   while not line.accept("]") {
+    decreases line.remaining()
+
     word = line.next("an option or `]`")
     (name_text, code_text) = word.cut('=')
     name = parse_name(name_text)

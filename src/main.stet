@@ -69,6 +69,8 @@ fn migrate(file: cli.File, options: Migrate) {
 
 // The totals come last, so they're only printed once the new bank is safe.
 fn write_results(plan: Plan, source: Bank, options: Migrate) {
+  proved require identical(source.layout, plan.source)
+
   wanted = Wanted { dumps: options.out is not none, report: not options.quiet }
   io.with_stdout(print => {
     var changed: Size = 0

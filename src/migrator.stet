@@ -20,7 +20,7 @@ pub data Wanted { dumps: Bool, report: Bool }
 
 // Passes the pieces to `emit` in order, and returns how many presets changed.
 pub fn migrate<E>(plan: Plan, source: Bank, wanted: Wanted, emit: fn(Piece) fails E) -> Size {
-  require source.layout.id == plan.source.id
+  proved require identical(source.layout, plan.source)
 
   share = batch.share_of_work(max(plan.source.preset_size, plan.target.preset_size))
   worker_count = min(source.count.ceil_div(share), max_workers)

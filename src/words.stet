@@ -17,7 +17,7 @@ pub fn Words.of(line: Str) -> Words {
   Words { reversed: spaced.words().map(word => copy word).reversed() }
 }
 
-pub fn Words.is_empty(self) -> Bool { @reversed.is_empty() }
+pub fn Words.remaining(self) -> Size { @reversed.size }
 
 // `wanted` describes the word, in case it's missing.
 pub fn Words.next(edit self, wanted: Str) -> Text {
