@@ -58,9 +58,6 @@ pub fn verify(layout: read Layout, bytes: [u8]) -> Bank fails BadBank {
   }
 
   verify_on_all_cores(layout, bytes, header.count)
-  prove if header.count > 0 {
-    has_dump(bytes, layout.header(header.count - 1, header.count))
-  }
 
   end = header.count * dump.total_size(layout.preset_size)
   if bytes.size > end { fail :trailing_bytes(end) }

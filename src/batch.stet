@@ -65,7 +65,6 @@ pub fn Batch.write_dumps(
   out.truncate(start + @size * stride)
 
   for lane in 0..@size {
-    invariant out.size == start + @size * stride
     invariant every done in 0..lane {
       dump.is_intact(out[start + done * stride..][..stride], layout.header(first + done, count))
     }

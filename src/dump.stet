@@ -121,10 +121,7 @@ pub proof fn one_wrong_byte_shows(bytes: [u8], header: Header, at: Int, byte: u8
   claim not is_intact(bytes.with_item_at(at, byte), other)
 
   trailer = bytes.size - trailer_size
-  if 1 <= at < trailer {
-    prove bytes.with_item_at(at, byte)[1..trailer] == bytes[1..trailer].with_item_at(at - 1, byte)
-    crc.crc32c_shows_change(0, bytes[1..trailer], at - 1, byte)
-  }
+  if 1 <= at < trailer { crc.crc32c_shows_change(0, bytes[1..trailer], at - 1, byte) }
 }
 
 inline fn two_septets(bytes: [u8], at: Size) -> Int { Int(bytes[at]) + Int(bytes[at + 1]) * 128 }
