@@ -67,21 +67,22 @@ fn migrate(file: cli.File, options: Migrate) {
   write_results(plan, source, options) catch e { fail failure(:lost_output, "{e.unquoted()}") }
 }
 
-// The totals come last, so they're only printed once the new bank is safe.
+// The report gets a pass of its own, after the save, so that a reader who leaves early, as `head`
+// does, can't cost the user their new bank.
 fn write_results(plan: Plan, source: Bank, options: Migrate) {
   proved require identical(source.layout, plan.source)
 
-  wanted = Wanted { dumps: options.out is not none, report: not options.quiet }
+  var changed: Size = 0
+  if options.out is some(out) {
+    wanted = Wanted { dumps: true, report: false }
+    io.save_with(out.path(), save => {
+      changed = migrator.migrate(plan, source, wanted, piece => save(piece.dumps))
+    })
+  }
+
   io.with_stdout(print => {
-    var changed: Size = 0
-    if options.out is some(out) {
-      io.save_with(out.path(), save => {
-        changed = migrator.migrate(plan, source, wanted, piece => {
-          save(piece.dumps)
-          print(piece.report)
-        })
-      })
-    } else {
+    if options.out is none or not options.quiet {
+      wanted = Wanted { dumps: false, report: not options.quiet }
       changed = migrator.migrate(plan, source, wanted, piece => print(piece.report))
     }
 

@@ -2,7 +2,7 @@
 
 import server/scenarios {
   CommandResult, check_all_or_nothing, check_concurrent, read_file, read_file_bytes, run_command,
-  write_file,
+  start_command, write_file,
 }
 import ./plain
 
@@ -81,6 +81,7 @@ test "migrate reports each preset, and saves the new bank if it's asked to" with
 
     expect run_command("migrate bank --from big --to small") == CommandResult { stdout }
     expect run_command("migrate bank --from big --to small -q") == CommandResult { stdout: totals }
+    expect run_command("migrate bank --from big --to small -q -o new").stdout == totals
     expect run_command("migrate bank --from big --to small -o new") == CommandResult { stdout }
     expect read_file_bytes("new") == plain.bank(1, [concat([[62], "Pad"]), concat([[114], "Org"])])
   })
@@ -132,4 +133,15 @@ test "two runs that save to one file act as if one came after the other" with sc
       "migrate bank --from big --to big -o new",
     )
   )
+}
+
+test "the new bank is saved even if nobody reads a long report" with scenarios {
+  with_files(() => {
+    bytes = plain.bank(2, List.filled(8000, concat(["Pad ", [0, 0]])))
+    write_file("bank", bytes)
+    process = start_command("migrate bank --from big --to big -o new")
+    process.close_output()
+    expect process.wait_for_exit(1m) == 141
+    expect read_file_bytes("new") == bytes
+  })
 }
