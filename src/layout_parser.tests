@@ -123,6 +123,11 @@ test "a route can be switched off, and moves only ordinary numbers" {
   substitute = "substitute m.destination cutoff -> pitch\n"
   expect refusal(parts + "route m") == "accepted"
   expect refusal(parts + "route m\nroute m") == "m is declared twice"
+  numeric = parts.replace(
+    "choice m.destination 1.1:1 [off pitch] neutral off",
+    "number m.destination 1.1:1 0..1 neutral 0",
+  )
+  expect refusal(numeric + "route m") == "m.destination isn't a choice"
   expect refusal(parts + "route x") == "no parameter above this line is named `x.source`"
   expect refusal(parts.replace("neutral off", "default off") + "route m")
     == "m.destination needs a neutral option"

@@ -104,6 +104,10 @@ test "a neutral parameter is active while a route moves it" {
     + with_route.replace("0..9 neutral 0", "0..9 neutral 0 when mix is [wet]")
   expect changes_of(with_route, gated, [0, 0, 1, 1, 9]) == ""
   expect changes_of(with_route, gated, [0, 0, 1, 2, 9]) == "deactivated noise 0 -> 0"
+
+  other_neutral = with_route.replace("0..9 neutral 0", "1..9 neutral 1")
+  expect changes_of(with_route, other_neutral, [0, 0, 1, 1, 9]) == ""
+  expect changes_of(other_neutral, with_route, [0, 1, 1, 2, 9]) == "clipped noise 1 -> 0"
 }
 
 test "both layouts have to agree on what's a route" {
