@@ -3,6 +3,8 @@
 ## Open questions
 - SPEC.md gives no format for dumps or layouts, so both are invented here.
 - Should one damaged dump stop its whole bank? It does, since leaving it out would move every later preset to another slot.
+- Should a route move to a free slot when the target lacks its own? It doesn't, and is reported as lost.
+- Should numbers be rescaled between units, as from 0..127 to 0..1023? They aren't, since SPEC.md speaks only of clipping.
 
 ## What must always hold
 1. A bank converted to its own model comes back byte for byte.
@@ -12,3 +14,16 @@
 5. The target instrument is never sent a value that its layout doesn't allow.
 6. A modulation route never ends up moving some other parameter.
 7. The new bank is never left half written, and never overwrites an input.
+
+## Other rules
+- A value that its own layout doesn't allow is damage, even if the checksum is right and the parameter isn't active.
+- A refusal names one damaged dump, though there may be more.
+- A dump that's swapped for the one in the same slot of another bank, of the same model and length, isn't damage.
+- Bits that no field covers are kept for the same model. For another model they're zero, and that isn't reported.
+- Inactive parameters are converted too, so one may be clipped or substituted in a preset that's called unchanged.
+- If a route moves a neutral number and the target's neutral value differs, that's reported as clipped.
+- A route that loses its destination gets the neutral one, and its source and depth are converted as usual.
+- A destination can't have a substitute, or name a part of a route.
+- Two layouts are refused if they differ but share an id, if a name is a number in one and a choice in the other, or if it's part of a route in only one.
+- The new bank is saved before the report is printed. It replaces any file of that name, and can't go to a pipe.
+- In a printed name, a quote, a backslash and any byte that isn't printable ASCII appear as `\xNN`.
