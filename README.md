@@ -28,7 +28,7 @@ Leave out `-o` to get just the report, or add `-q` to print just the totals. To 
 
 The exit code is 0 on success, even if sounds changed, 1 for a bank that's damaged or from another model, 2 for a bad command, layout or input path, and 3 if output couldn't be written.
 
-A bank is read whole into memory. The longest one possible, of 2,097,151 Kestrel presets (151 MB), migrates in about a third of a second on four cores.
+A bank is read whole into memory. The longest one possible, of 2,097,151 Kestrel presets (151 MB), takes about half a second on four cores, including saving the new bank and a 251 MB report.
 
 ## Layouts
 
@@ -73,7 +73,7 @@ Proved:
 - A bank is accepted only if it's exactly its dumps, all present, in order and for the layout's model, each with the right marks, length and checksum, and no top bit set between the marks. The types let only an accepted bank be migrated.
 - The check of a dump's frame accepts every intact one, refuses any other, and can't crash. Changing one byte of an intact dump never leaves it intact.
 - Each dump that's made for the target has an intact frame. Joining the dumps into a file is only tested.
-- The arithmetic that clips one number gives the nearest value in the target's range, and tells exactly when that's a different value. Running it across a batch is only tested.
+- The arithmetic that clips one number gives the nearest value in the target's range, and tells exactly when that's a different value. Reading a field as a number, and clipping a whole batch, are only tested.
 
 Checked for every dump, as it's made: no payload byte has its top bit set.
 
