@@ -215,3 +215,49 @@ fn Instrument.is_in_use(self, patch: Patch, name: Str) -> Bool {
   (choice, option) = @knob(name)?.needs else return true
   patch.value(choice) == option and @is_in_use(patch, choice)
 }
+
+// The lines that the report should have below the name of a patch of `source`.
+pub fn Instrument.changes(self, source: Instrument, patch: Patch) -> Text {
+  adopted = @adopt(source, patch)
+  (before, after) = (source.sound(patch), @sound(adopted))
+  lost = routes.filter(route => before.has("{route}.depth") and not after.has("{route}.depth"))
+  listed = before.filter((name, _) => not lost.has(name.cut('.').0))
+
+  var lines = if adopted.name == patch.name { "" } else { "  renamed      \"{adopted.name}\"\n" }
+  for knob in source.knobs {
+    name = knob.name
+    new_value = adopted.values.get(name) else continue
+    both = "{name} {patch.value(name)} -> {new_value}\n"
+    if listed.has(name) and new_value != patch.value(name) {
+      lines.add(if knob.is_number { "  clipped      {both}" } else { "  substituted  {both}" })
+    } else if listed.has(name) and not after.has(name) {
+      lines.add("  deactivated  {both}")
+    } else if after.has(name) and not before.has(name) {
+      lines.add("  activated    {both}")
+    }
+  }
+
+  for name, value in listed {
+    if not adopted.values.has(name) { lines.add("  dropped      {name} {value}\n") }
+  }
+
+  for name, value in after {
+    if not patch.values.has(name) { lines.add("  added        {name} {value}\n") }
+  }
+
+  for route in lost {
+    ends = "from {patch.value("{route}.source")} to {patch.value("{route}.destination")}"
+    lines.add("  lost route   {route} {ends}: {@why_lost(adopted, route)}\n")
+  }
+
+  lines
+}
+
+fn Instrument.why_lost(self, adopted: Patch, route: Str) -> Text {
+  for part in ["destination", "source"] {
+    knob = @knob("{route}.{part}") else return "no such slot"
+    if knob.is_neutral and adopted.value(knob.name) == knob.default { return "no such {part}" }
+  }
+
+  "it has no effect there"
+}

@@ -131,7 +131,9 @@ fn migrate_whole(plan: Plan, bytes: [u8]) -> Piece {
   Piece { ..whole, changed }
 }
 
-test "invented instruments get the dumps and verdicts that a plain model gives" (seed: u64) {
+test "invented instruments get the dumps, verdicts and report that a plain model gives" (
+  seed: u64,
+) {
   var rng = random.new(seed)
   from = instruments.invent(edit rng, 1)
   to = instruments.invent(edit rng, 2)
@@ -147,6 +149,8 @@ test "invented instruments get the dumps and verdicts that a plain model gives" 
   verdicts = whole.report.lines().filter(line => not line.starts_with(" "))
   expect verdicts.size == patches.size
   expect whole.changed == verdicts.count(line => line.ends_with(": changed"))
+  expect whole.report
+    == List.filled_by(patches.size, i => "{verdicts[i]}\n{to.changes(from, patches[i])}").join("")
   for i, patch in patches {
     is_same = patch.name == adopted[i].name and from.sound(patch) == to.sound(adopted[i])
     expect verdicts[i]
