@@ -1,13 +1,19 @@
 // A bank is the dumps of its presets, one after another. This module decides whether one is sound.
 
-import parallel
 import ./batch { Batch }
-import ./dump { Header, PresetCount }
+import ./dump { Header, PresetCount, PresetSize }
 import ./lanes { lane_count }
 import ./layout { Layout }
 
-// Only `verify` makes one, so code that takes a Bank never sees a damaged dump.
-pub check Bank { pub layout: read Layout, pub bytes: [u8], pub count: PresetCount }
+// The dumps from `start` up to `end` in a bank of `count`, which `bytes` begins with. Only
+// `verify_frames` makes one, and `load` checks its values, so no other code sees a damaged dump.
+pub check Run {
+  pub layout: read Layout,
+  bytes: [u8],
+  pub start: PresetCount,
+  pub end: PresetCount,
+  pub count: PresetCount,
+}
 
 pub type BadBank = empty | other_model(Header) | damaged(index: Size, Flaw) | trailing_bytes(Size)
 
@@ -33,23 +39,15 @@ fn Flaw.message(self) -> Text {
   }
 }
 
-// Whether an intact dump with this header is at the place in the bank that its index gives.
-pub spec fn has_dump(bytes: [u8], header: Header) -> Bool {
+// Whether an intact dump with this header is at this position among the dumps in `bytes`.
+pub spec fn has_dump(bytes: [u8], position: Int, header: Header) -> Bool {
   size = dump.total_size(header.preset_size)
-  start = header.index * size
-  start + size <= bytes.size and dump.is_intact(bytes[start..][..size], header)
+  at = position * size
+  0 <= at and at + size <= bytes.size and dump.is_intact(bytes[at..][..size], header)
 }
 
-pub fn verify(layout: read Layout, bytes: [u8]) -> Bank fails BadBank {
-  claim if succeeds { result.bytes == bytes and identical(result.layout, layout) }
-  claim if succeeds {
-    bytes.size == result.count * dump.total_size(layout.preset_size)
-  }
-
-  claim if succeeds {
-    every index in 0..result.count { has_dump(bytes, layout.header(index, result.count)) }
-  }
-
+// How many presets there are in the bank that starts with these bytes, by its first dump.
+pub fn count_of(layout: Layout, bytes: [u8]) -> PresetCount fails BadBank {
   if bytes.is_empty() { fail :empty }
 
   header = dump.verify(bytes) catch damage { fail :damaged(0, :frame(damage)) }
@@ -57,84 +55,69 @@ pub fn verify(layout: read Layout, bytes: [u8]) -> Bank fails BadBank {
     fail :other_model(header)
   }
 
-  verify_on_all_cores(layout, bytes, header.count)
-
-  end = header.count * dump.total_size(layout.preset_size)
-  if bytes.size > end { fail :trailing_bytes(end) }
-  Bank { layout, bytes, count: header.count }
+  header.count
 }
 
-// Unpacks the presets from `first` on, as many as a batch holds.
-pub fn Bank.load(self, first: PresetCount, edit presets: Batch) {
-  presets.load(@layout, @bytes[first * dump.total_size(@layout.preset_size)..])
+// Checks that nothing follows the last dump, in a bank of `size` bytes.
+pub fn verify_end(layout: Layout, count: PresetCount, size: Size) fails BadBank {
+  end = count * dump.total_size(layout.preset_size)
+  if size > end { fail :trailing_bytes(end) }
 }
 
-fn verify_on_all_cores(layout: Layout, bytes: [u8], count: PresetCount) fails BadBank {
-  claim if succeeds {
-    every index in 0..count { has_dump(bytes, layout.header(index, count)) }
-  }
-
-  share = batch.share_of_work(layout.preset_size)
-  problems =
-    parallel.filled_by(count.ceil_div(share), i => problem_in_share(layout, bytes, count, share, i))
-  for i, problem in problems {
-    invariant every index in 0..min(i * share, count) {
-      has_dump(bytes, layout.header(index, count))
-    }
-
-    if problem is some(first_problem) { fail first_problem }
-  }
+// A bank is verified in shares of about 256 KB, and a share's frames before its values. That
+// decides which dump a refusal names, if several are damaged.
+pub fn share_to_verify(preset_size: PresetSize) -> Size {
+  ((1 << 18) / dump.total_size(preset_size)).round_up(32)
 }
 
-fn problem_in_share(
-  layout: Layout,
+pub fn verify_frames(
+  layout: read Layout,
   bytes: [u8],
+  start: PresetCount,
+  end: PresetCount,
   count: PresetCount,
-  share: Size,
-  i: Size,
-) -> BadBank? {
-  claim if result is none {
-    every index in i * share..min((i + 1) * share, count) {
-      has_dump(bytes, layout.header(index, count))
-    }
+) -> Run fails BadBank {
+  tested claim succeeds
+    == (every index in start..end { has_dump(bytes, index - start, layout.header(index, count)) })
+  tested claim if succeeds {
+    result.bytes == bytes
+      and identical(result.layout, layout)
+      and result.start == start
+      and result.end == end
+      and result.count == count
   }
 
-  verify_run(layout, bytes, count, i * share, min((i + 1) * share, count)) catch problem {
-    return problem
+  for index in start..end {
+    verify_frame(bytes, index - start, layout.header(index, count))
   }
 
-  none
+  Run { layout, bytes, start, end, count }
 }
 
-// Verifies the dumps from `start` up to `end`, in a bank of `count`.
-fn verify_run(layout: Layout, bytes: [u8], count: PresetCount, start: PresetCount, end: PresetCount)
-    fails BadBank {
-  claim if succeeds {
-    every index in start..end { has_dump(bytes, layout.header(index, count)) }
-  }
-
-  for index in start..end { verify_frame(bytes, layout.header(index, count)) }
-
-  stride = dump.total_size(layout.preset_size)
-  var presets = Batch(layout)
-  for first in start..end by lane_count {
-    presets.load(layout, bytes[first * stride..end * stride])
-    verify_values(layout, presets, first)
-  }
-}
-
-fn verify_frame(bytes: [u8], expected: Header) fails BadBank {
-  claim succeeds == has_dump(bytes, expected)
+fn verify_frame(bytes: [u8], position: PresetCount, expected: Header) fails BadBank {
+  tested claim succeeds == has_dump(bytes, position, expected)
 
   index = expected.index
-  start = index * dump.total_size(expected.preset_size)
-  if start >= bytes.size { fail :damaged(index, :missing) }
+  at = position * dump.total_size(expected.preset_size)
+  if at >= bytes.size { fail :damaged(index, :missing) }
 
-  header = dump.verify(bytes[start..]) catch damage { fail :damaged(index, :frame(damage)) }
+  header = dump.verify(bytes[at..]) catch damage { fail :damaged(index, :frame(damage)) }
   if header != expected { fail :damaged(index, :misplaced) }
 }
 
-simd fn verify_values(layout: Layout, presets: Batch, first: PresetCount) fails BadBank {
+// Unpacks the presets from `first` on, as many as a batch holds, and checks their values.
+pub fn Run.load(self, first: PresetCount, edit presets: Batch) fails BadBank {
+  at = (first - @start) * dump.total_size(@layout.preset_size)
+  presets.load(@layout, @bytes[at..], min(@end - first, lane_count))
+  verify_codes(@layout, presets, first)
+}
+
+pub fn Run.verify_values(self) fails BadBank {
+  var presets = Batch(@layout)
+  for first in @start..@end by lane_count { @load(first, edit presets) }
+}
+
+simd fn verify_codes(layout: Layout, presets: Batch, first: PresetCount) fails BadBank {
   used = presets.lanes()
   for index, parameter in layout.parameters {
     invalid = parameter.invalid_lanes(presets.codes[index]) & used

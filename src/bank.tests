@@ -1,3 +1,6 @@
+import io
+import system { FakeDisk }
+import ./bank_file
 import ./layout_parser
 import ./plain
 
@@ -11,9 +14,23 @@ const dump_size = 20
 
 fn bank_of(count: Size) -> List<u8> { plain.bank(3, List.filled_by(count, i => [u8(i % 50), 17])) }
 
+with Fs, Disk, FileInfo, FileControl = FakeDisk.new()
+
+// Returns how many presets the bank has.
+fn verify(layout: Layout, bytes: [u8]) -> PresetCount {
+  Fs.files["bank"] = bytes
+  {
+    file = bank_file.open("bank", layout)
+    file.verify()
+    file.count
+  } catch bank_file.Unreadable(_) {
+    panic("the disk is sound")
+  }
+}
+
 fn verdict(bytes: [u8]) -> Text {
-  bank = verify(tiny, bytes) catch e { return e.message(tiny) }
-  "{bank.count} presets"
+  count = verify(tiny, bytes) catch e { return e.message(tiny) }
+  "{count} presets"
 }
 
 test "a sound bank is accepted, at the edges of a batch" {
@@ -68,11 +85,35 @@ test "a value that the layout doesn't allow is damage, even under a good checksu
 }
 
 test "the first damage is the one reported, whichever core finds it" {
-  share = batch.share_of_work(2)
+  share = share_to_verify(2)
   count = 3 * share + 1
   index = each(share - 1, share, 2 * share, count - 1)
   var bytes = bank_of(count)
   bytes[index * dump_size + 12] ^= 1
   bytes[(count - 1) * dump_size + 13] ^= 1
   expect verdict(bytes).starts_with("dump {index + 1}, ")
+}
+
+test "a dump at the end of a share is judged by the size that it says it has" {
+  share = share_to_verify(2)
+  var bytes = bank_of(share + 100)
+  bytes[(share - 1) * dump_size + 4] = 1
+  expect verdict(bytes).ends_with(": a byte inside it has its top bit set")
+}
+
+test "a long bank can't be cut or added to either" {
+  bytes = bank_of(4000)
+  expect verdict(bytes) == "4000 presets"
+  expect verdict(bytes[..79_980]) == "dump 4000, at byte 79980: it's missing"
+  expect verdict(bytes[..79_999]) == "dump 4000, at byte 79980: it's cut short"
+  expect verdict(concat([bytes, [0]])) == "there's more after the last dump, at byte 80000"
+}
+
+test "a file that changes between two passes isn't read on" {
+  bytes = bank_of(4000)
+  Fs.files["bank"] = bytes
+  file = bank_file.open("bank", tiny)
+  file.verify()
+  io.open_to_write("bank").add([0])
+  expect file.verify() fails bank_file.Unreadable { error: io.Error { reason: :changed, .. } }
 }

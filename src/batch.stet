@@ -26,10 +26,10 @@ pub fn Batch.new(layout: Layout) -> Batch {
 
 pub fn Batch.lanes(self) -> LaneSet { first_lanes(@size) }
 
-// Unpacks the first 32 of these dumps, or all of them if there are fewer.
-pub simd fn Batch.load(edit self, layout: Layout, dumps: [u8]) {
+// Unpacks the first `count` of these dumps.
+pub simd fn Batch.load(edit self, layout: Layout, dumps: [u8], count: Size) {
   stride = dump.total_size(layout.preset_size)
-  @size = min(dumps.size / stride, lane_count)
+  @size = count
   septets.unpack(dumps[dump.header_size..], stride, edit @rows)
   for index, parameter in layout.parameters { @codes[index] = parameter.field.read(@rows) }
 }

@@ -21,6 +21,7 @@ const end_mark: u8 = 0xf7
 pub const header_size = 11
 pub const trailer_size = 6
 pub const max_preset_size = (1 << 14) - 1
+pub const max_total_size = total_size(max_preset_size)
 
 pub type ModelId = Int where 0 <= it < 1 << 7
 pub type PresetSize = Int where 0 <= it <= max_preset_size

@@ -1,13 +1,14 @@
-// The command line, and all of the program's reading and writing.
+// The command line, and the order in which each command reads and writes.
 
 import cli
 import io
 import system
-import ./bank { Bank }
+import ./bank { BadBank }
+import ./bank_file { BankFile, Unreadable }
 import ./layout { Layout }
 import ./layout_parser
 import ./listing
-import ./migrator { Wanted }
+import ./migrator { Goal }
 import ./plan { Conflict, Plan }
 import ./report
 
@@ -61,33 +62,38 @@ fn migrate(file: cli.File, options: Migrate) {
     fail failure(:bad_request, conflict.message())
   }
 
-  bytes = read_bytes(file)
-  source = verify_bank(file, plan.source, bytes)
-  if options.out is some(out) { protect_inputs(out, [file, options.from, options.to]) }
-  write_results(plan, source, options) catch e { fail failure(:lost_output, "{e.unquoted()}") }
+  with_bank(file, plan.source, source => {
+    changed = write_results(plan, source, file, options)
+    io.with_stdout(print => print(report.summary(plan, source.count, changed)))
+  })
 }
 
-// The report gets a pass of its own, after the save, so that a reader who leaves early, as `head`
-// does, can't cost the user their new bank.
-fn write_results(plan: Plan, source: Bank, options: Migrate) {
+// Returns how many presets changed. The report gets a pass of its own, after the save, so that a
+// reader who leaves early, as `head` does, can't cost the user their new bank.
+fn write_results(plan: Plan, source: BankFile, file: cli.File, options: Migrate) -> Size {
   proved require identical(source.layout, plan.source)
 
-  var changed: Size = 0
-  if options.out is some(out) {
-    wanted = Wanted { dumps: true, report: false }
-    io.save_with(out.path(), save => {
-      changed = migrator.migrate(plan, source, wanted, piece => save(piece.dumps))
-    })
+  if options.out is none and not options.quiet {
+    source.verify()
+    return migrator.migrate(plan, source, :report)
   }
 
-  io.with_stdout(print => {
-    if options.out is none or not options.quiet {
-      wanted = Wanted { dumps: false, report: not options.quiet }
-      changed = migrator.migrate(plan, source, wanted, piece => print(piece.report))
+  changed = {
+    goal: Goal = if options.out is some(out) {
+      protect_inputs(out, [file, options.from, options.to])
+      :save(out.path())
+    } else {
+      :count
     }
 
-    print(report.summary(plan, source.count, changed))
-  })
+    migrator.migrate(plan, source, goal)
+  } catch e {
+    // That pass stops at whatever trouble a core meets first. The bank's own is the one to tell.
+    source.verify()
+    fail e
+  }
+
+  if options.quiet { changed } else { migrator.migrate(plan, source, :report) }
 }
 
 // A migration can lose values, so it mustn't replace what it was made from.
@@ -104,16 +110,10 @@ fn protect_inputs(out: cli.File, inputs: [cli.File]) {
 }
 
 fn show(file: cli.File, options: Show) {
-  model = read_layout(options.layout)
-  bytes = read_bytes(file)
-  source = verify_bank(file, model, bytes)
-  io.with_stdout(print => listing.write(source, print)) catch e {
-    fail failure(:lost_output, "{e.unquoted()}")
-  }
-}
-
-fn read_bytes(file: cli.File) -> List<u8> {
-  io.read(file.path()) catch e { fail failure(:bad_request, "{e.unquoted()}") }
+  with_bank(file, read_layout(options.layout), source => {
+    source.verify()
+    listing.print(source)
+  })
 }
 
 fn read_layout(file: cli.File) -> Layout {
@@ -123,6 +123,18 @@ fn read_layout(file: cli.File) -> Layout {
   }
 }
 
-fn verify_bank(file: cli.File, model: read Layout, bytes: [u8]) -> Bank {
-  bank.verify(model, bytes) catch e { fail failure(:bad_bank, "{file.text()}: {e.message(model)}") }
+// Opens a bank for `work`, and words what goes wrong with it or with the output.
+fn with_bank(
+  file: cli.File,
+  model: read Layout,
+  work: fn(BankFile) fails BadBank | Unreadable | io.Error | Failure,
+) {
+  work(bank_file.open(file.path(), model)) catch e {
+    fail match e {
+      BadBank(problem) => failure(:bad_bank, "{file.text()}: {problem.message(model)}")
+      Unreadable { error } => failure(:bad_request, "{error.unquoted()}")
+      io.Error(error) => failure(:lost_output, "{error.unquoted()}")
+      Failure(worded) => worded
+    }
+  }
 }

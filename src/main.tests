@@ -145,3 +145,17 @@ test "the new bank is saved even if nobody reads a long report" with scenarios {
     expect read_file_bytes("new") == bytes
   })
 }
+
+test "damage deep in a long bank is told before any other trouble, and nothing is written"
+    with scenarios {
+  with_files(() => {
+    var bytes = plain.bank(2, List.filled(30_000, concat(["Pad ", [0, 0]])))
+    for index in [29_999, 20_000] { bytes[index * 24 + 14] ^= 1 }
+    write_file("bank", bytes)
+    write_file("new", "earlier")
+    options = each("", " -q", " -o new", " -o no/new", " -o bank")
+    expect run_command("migrate bank --from big --to small{options}")
+      == refusal(1, "bank: dump 20001, at byte 480000: its checksum is wrong")
+    expect read_file("new") == "earlier"
+  })
+}

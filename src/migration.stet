@@ -1,7 +1,7 @@
 // Carries out a plan on one batch of presets at a time.
 
 import ./activity { Activity }
-import ./bank { Bank }
+import ./bank { Run }
 import ./batch { Batch }
 import ./dump { PresetCount }
 import ./lanes { LaneSet, codes_of, row_of }
@@ -27,7 +27,7 @@ pub fn Migration.new(plan: Plan) -> Migration {
 }
 
 // Converts the batch that starts at the preset `first`.
-pub simd fn Migration.convert(edit self, plan: Plan, source: Bank, first: PresetCount) {
+pub simd fn Migration.convert(edit self, plan: Plan, source: Run, first: PresetCount) {
   source.load(first, edit @before)
   @after.size = @before.size
 

@@ -6,7 +6,8 @@ import ./plain
 
 fn migrated(from: Str, to: Str, bytes: [u8]) -> List<u8> {
   plan = Plan(parse(from), parse(to))
-  source = bank.verify(plan.source, bytes)
+  count = bank.count_of(plan.source, bytes)
+  source = bank.verify_frames(plan.source, bytes, 0, count, count)
   var migration = Migration(plan), out = List<u8>()
   for first in 0..source.count by lane_count {
     migration.convert(plan, source, first)

@@ -1,22 +1,32 @@
+import io
 import random
+import system { FakeDisk, FakeStdout }
+import ./bank_file
 import ./instruments
 import ./layout_parser { parse }
 import ./plain
+
+with Fs, Disk, FileInfo, FileControl = FakeDisk.new()
+with Stdout, Console = FakeStdout.new()
+
+data Whole { dumps: List<u8>, report: Text, changed: Size }
+
+fn migrate_whole(plan: Plan, bytes: [u8]) -> Whole {
+  Fs.files["bank"] = bytes
+  source = bank_file.open("bank", plan.source)
+  printed = Stdout.out.size
+  changed = migrate(plan, source, :report)
+  expect migrate(plan, source, :save("new")) == changed
+  expect migrate(plan, source, :count) == changed
+  Whole { dumps: io.read("new"), report: Stdout.out[printed..].utf8_lossy(), changed }
+}
 
 // Migrates a preset between two layouts with these lines, and returns what's reported below its
 // name.
 fn changes_of(from: Str, to: Str, preset: [u8]) -> Text {
   plan =
     Plan(parse("model Old id 1 size {preset.size}\n{from}"), parse("model New id 2 size 9\n{to}"))
-  bytes = plain.bank(1, [preset])
-  var text = ""
-  changed = migrate(
-    plan,
-    bank.verify(plan.source, bytes),
-    Wanted { dumps: true, report: true },
-    piece => text.add(piece.report),
-  )
-
+  Whole { report: text, changed, .. } = migrate_whole(plan, plain.bank(1, [preset]))
   lines = text.lines()
   expect changed == Int(lines.size > 1)
   expect lines[0].ends_with(if changed == 1 { ": changed" } else { ": unchanged" })
@@ -116,21 +126,6 @@ test "both layouts have to agree on what's a route" {
   ]) fails plan.Conflict(:different_roles("m.source"))
 }
 
-fn migrate_whole(plan: Plan, bytes: [u8]) -> Piece {
-  var whole = Piece {}
-  changed = migrate(
-    plan,
-    bank.verify(plan.source, bytes),
-    Wanted { dumps: true, report: true },
-    piece => {
-      whole.dumps.extend(piece.dumps)
-      whole.report.add(piece.report)
-    },
-  )
-
-  Piece { ..whole, changed }
-}
-
 test "invented instruments get the dumps, verdicts and report that a plain model gives" (
   seed: u64,
 ) {
@@ -144,7 +139,7 @@ test "invented instruments get the dumps, verdicts and report that a plain model
   plan = Plan(parse(from.layout()), parse(to.layout()))
   whole = migrate_whole(plan, bytes)
   expect whole.dumps == plain.bank(2, adopted.map(patch => to.bytes_of(patch)))
-  expect bank.verify(plan.target, whole.dumps) succeeds
+  expect bank_file.open("new", plan.target).verify() succeeds
 
   verdicts = whole.report.lines().filter(line => not line.starts_with(" "))
   expect verdicts.size == patches.size
@@ -168,8 +163,8 @@ test "invented instruments get the dumps, verdicts and report that a plain model
   expect own.dumps == bytes and own.changed == 0
 }
 
-test "pieces stay in order when there are more of them than workers" {
-  count = max_workers * batch.share_of_work(4000) + 1
+test "pieces stay in order when there are more of them than buffers" {
+  count = 9 * batch.share_of_work(4000) + 1
   presets = List.filled_by(count, i => concat([[u8(i % 251)], List.filled(3999, u8(0))]))
   plan = Plan(
     parse("model Old id 1 size 4000\nnumber n 0:8 0..255 default 0"),

@@ -43,6 +43,11 @@ expect_exit 1 "$PROGRAM" migrate cut.syx --from "$wren.layout" --to "$kestrel.la
 expect_text err "dump 4, at byte 156: it's cut short"
 test ! -e never.syx
 
+# A bank can come from a pipe, and the new one can be thrown away.
+python3 "$here/make_bank.py" "$kestrel.layout" "$kestrel.presets" 20000 > long.syx
+expect_exit 0 "$PROGRAM" migrate long.syx --from "$kestrel.layout" --to "$wren.layout" -o /dev/null
+cat long.syx | "$PROGRAM" migrate /dev/stdin --from "$kestrel.layout" --to "$wren.layout" | cmp - out
+
 ln -s wren.syx link.syx
 expect_exit 2 "$PROGRAM" migrate wren.syx --from "$wren.layout" --to "$kestrel.layout" -o link.syx
 expect_text err 'would overwrite wren.syx'

@@ -1,0 +1,128 @@
+// Makes the pieces of an output on all cores, and writes them in order.
+//
+// The first core writes, and makes a piece itself whenever the next one isn't ready. A few buffers
+// go round and round, so the memory that's used doesn't depend on how long the output is.
+
+import cores
+import io
+import tasks
+
+const buffers_per_core = 2
+
+const piece_made = tasks.Notify.new()
+const buffer_freed = tasks.Notify.new()
+
+pub type Output = file(Path) | stdout | nowhere
+
+// Calls `make` for each index up to `count`, with an empty buffer and a worker that `start` has
+// made for that core. Returns the sum of its results. If a call fails, a file is left as it was.
+pub fn run<W: Owned, E: Copy>(
+  count: Size,
+  output: Output,
+  start: concurrent fn() -> W,
+  make: concurrent fn(edit W, Size, edit List<u8>) -> Size fails E,
+) -> Size fails E | io.Error {
+  core_count = cores.count().clamp(1, max(count, 1))
+  with Belt = Pieces { count, core_count, spare: List.filled(buffers_per_core * core_count, []) } {
+    cores.each(core_count, core => {
+      var worker = start()
+      if core > 0 { return help(edit worker, make) }
+
+      match output {
+        :file(path) => io.save_with(path, write => lead(edit worker, make, write))
+        :stdout => io.with_stdout(write => lead(edit worker, make, write))
+        :nowhere => lead(edit worker, make, _ => {})
+      }
+    })
+
+    Belt.total()
+  }
+}
+
+fn lead<W, E>(
+  edit worker: W,
+  make: fn(edit W, Size, edit List<u8>) -> Size fails E,
+  write: fn([u8]) fails io.Error,
+) fails E | io.Error {
+  loop {
+    // The wait is canceled if another core has failed.
+    :ok(job) = piece_made.wait_for_item(() => Belt.job_for_leader())
+      else fail io.Error { path: "", reason: :canceled }
+    match take job {
+      :write(piece) => {
+        write(piece)
+        Belt.give_back(piece)
+      }
+      :make(index, buffer) => make_piece(edit worker, make, index, buffer)
+      :stop => return
+    }
+  }
+}
+
+fn help<W, E>(edit worker: W, make: fn(edit W, Size, edit List<u8>) -> Size fails E) fails E {
+  loop {
+    match take buffer_freed.wait_for_item(() => Belt.job_for_helper()) {
+      :ok(:make(index, buffer)) => make_piece(edit worker, make, index, buffer)
+      else => return
+    }
+  }
+}
+
+fn make_piece<W, E>(
+  edit worker: W,
+  make: fn(edit W, Size, edit List<u8>) -> Size fails E,
+  index: Size,
+  take buffer: List<u8>,
+) fails E {
+  buffer.clear()
+  tally = make(edit worker, index, edit buffer)
+  Belt.deliver(index, buffer, tally)
+}
+
+type Job = write(List<u8>) | make(index: Size, buffer: List<u8>) | stop
+
+locked port Belt = Pieces { job_for_leader, job_for_helper, deliver, give_back, total }
+
+// Pieces are started in order, each with its buffer, so the next one to write never lacks one.
+type Pieces {
+  count: Size,
+  core_count: Size,
+  spare: List<List<u8>>,
+  ready: Map<Size, List<u8>> = Map(),
+  started: Size = 0,
+  written: Size = 0,
+  sum: Size = 0,
+}
+
+fn Pieces.job_for_leader(edit self) -> Job? {
+  if @written == @count { return :stop }
+  if take @ready.swap_remove(@written) is some(piece) { return :write(piece) }
+  if @started < @count { @start_piece() } else { none }
+}
+
+fn Pieces.job_for_helper(edit self) -> Job? {
+  if @started < @count { @start_piece() } else { :stop }
+}
+
+fn Pieces.start_piece(edit self) -> Job? {
+  buffer = try @spare.pop()
+  @started += 1
+  if @started == @count { buffer_freed.wake_all() }
+  :make(@started - 1, buffer)
+}
+
+fn Pieces.deliver(edit self, index: Size, take piece: List<u8>, tally: Size) {
+  @ready[index] = piece
+  @sum += tally
+  if index == @written { piece_made.wake_all() }
+}
+
+fn Pieces.give_back(edit self, take buffer: List<u8>) {
+  @written += 1
+  @spare.push(buffer)
+
+  // Waking a core holds up the writing, so that waits until there's work for several pieces.
+  if @spare.size >= @core_count - 1 { buffer_freed.wake_one() }
+}
+
+fn Pieces.total(self) -> Size { @sum }
