@@ -1,6 +1,6 @@
 // Works out which parameters have an effect on each preset's sound.
 
-import ./lanes { Codes, LaneSet, all_lanes, lanes_where }
+import ./lanes { LaneSet, Row, all_lanes, lanes_where }
 import ./layout { Layout }
 
 // Each list has an item for each of the layout's parameters.
@@ -14,16 +14,17 @@ pub fn Activity.new(layout: Layout) -> Activity {
   Activity { enabled: nowhere, active: nowhere }
 }
 
-pub simd fn Activity.update(edit self, layout: Layout, codes: [Codes]) {
+pub simd fn Activity.update(edit self, layout: Layout, rows: [Row]) {
   // A condition names an earlier parameter, so one pass settles them all.
   for index, parameter in layout.parameters {
     @enabled[index] = if parameter.condition is some(condition) {
-      @enabled[condition.choice] & condition.options.has(codes[condition.choice])
+      @enabled[condition.choice]
+        & condition.options.has(layout.parameters[condition.choice].field.read_narrow(rows))
     } else {
       all_lanes
     }
 
-    @active[index] = @enabled[index] & ~parameter.neutral_lanes(codes[index])
+    @active[index] = @enabled[index] & ~parameter.neutral_lanes(rows)
   }
 
   for route in layout.routes {
@@ -32,9 +33,10 @@ pub simd fn Activity.update(edit self, layout: Layout, codes: [Codes]) {
     for part in [route.source, route.destination, route.depth] { @active[part] = live }
 
     // A route moves its destination off its neutral value, and so makes it active.
+    codes = layout.parameters[route.destination].field.read_narrow(rows)
     for destination in route.reachable {
-      code = u16(destination.code)
-      moved = live & lanes_where(lane => codes[route.destination][lane] == code)
+      code = destination.code
+      moved = live & lanes_where(lane => codes[lane] == code)
       @active[destination.parameter] |= moved & @enabled[destination.parameter]
     }
   }

@@ -2,7 +2,7 @@
 
 import ./batch { Batch }
 import ./dump { Header, PresetCount, PresetSize }
-import ./lanes { lane_count }
+import ./lanes { LaneSet, first_lanes, lane_count }
 import ./layout { Layout }
 
 // The dumps from `start` up to `end` in a bank of `count`, which `bytes` begins with. Only
@@ -118,12 +118,24 @@ pub fn Run.verify_values(self) fails BadBank {
 }
 
 simd fn verify_codes(layout: Layout, presets: Batch, first: PresetCount) fails BadBank {
-  used = presets.lanes()
-  for index, parameter in layout.parameters {
-    invalid = parameter.invalid_lanes(presets.codes[index]) & used
-    if invalid != 0 {
-      lane = invalid.trailing_zeros()
-      fail :damaged(first + lane, :invalid_code(parameter.name, presets.codes[index][lane]))
+  var invalid: LaneSet = 0
+  for parameter in layout.parameters { invalid |= parameter.invalid_lanes(presets.rows) }
+
+  invalid &= presets.lanes()
+  if invalid != 0 { fail invalid_code(layout, presets, first, invalid) }
+}
+
+// Names the first parameter that's wrong in any of the first 32 presets, or else in the others.
+fn invalid_code(layout: Layout, presets: Batch, first: PresetCount, invalid: LaneSet) -> BadBank {
+  early = invalid & first_lanes(32)
+  for parameter in layout.parameters {
+    found = parameter.invalid_lanes(presets.rows) & (if early != 0 { early } else { invalid })
+    if found != 0 {
+      lane = found.trailing_zeros()
+      code = parameter.field.read_lane(presets.rows, lane)
+      return :damaged(first + lane, :invalid_code(parameter.name, code))
     }
   }
+
+  panic("one of the parameters is invalid")
 }

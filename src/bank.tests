@@ -34,7 +34,7 @@ fn verdict(bytes: [u8]) -> Text {
 }
 
 test "a sound bank is accepted, at the edges of a batch" {
-  count = each(1, 31, 32, 33, 64, 65)
+  count = each(1, 31, 32, 33, 63, 64, 65)
   expect verdict(bank_of(count)) == "{count} presets"
 }
 
@@ -116,4 +116,12 @@ test "a file that changes between two passes isn't read on" {
   file.verify()
   io.open_to_write("bank").add([0])
   expect file.verify() fails bank_file.Unreadable { error: io.Error { reason: :changed, .. } }
+}
+
+test "of several wrong values, the one that's named is in the first 32 presets that have any" {
+  var presets: List<List<u8>> = List.filled(70, [0, 0])
+  (presets[40], presets[50]) = ([0, 1], [51, 0])
+  expect verdict(plain.bank(3, presets)).starts_with("dump 51, at byte 1000: tune ")
+  presets[31] = [0, 1]
+  expect verdict(plain.bank(3, presets)).starts_with("dump 32, at byte 620: wave ")
 }

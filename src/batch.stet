@@ -1,14 +1,13 @@
-// Up to 32 presets of one model, unpacked and side by side.
+// Up to 64 presets of one model, unpacked and side by side.
 
 import ./dump { PresetCount, PresetSize }
-import ./lanes { Codes, Lane, LaneSet, Row, first_lanes, lane_count }
+import ./lanes { Lane, LaneSet, Row, first_lanes, lane_count }
 import ./layout { Layout }
 import ./septets
 
 pub data Batch {
   size: Int where 0 <= it <= lane_count,  // Any lanes after these hold nothing of use.
   rows: List<Row>,
-  codes: List<Codes>,  // for each of the layout's parameters
 }
 
 // How many presets to give a core at a time: whole batches, with about 256 KB of dumps.
@@ -17,26 +16,16 @@ pub fn share_of_work(preset_size: PresetSize) -> Size {
 }
 
 pub fn Batch.new(layout: Layout) -> Batch {
-  Batch {
-    size: 0,
-    rows: septets.blank_rows(layout.preset_size),
-    codes: List.filled(layout.parameters.size, [u16(0); lane_count]),
-  }
+  Batch { size: 0, rows: septets.blank_rows(layout.preset_size) }
 }
 
 pub fn Batch.lanes(self) -> LaneSet { first_lanes(@size) }
 
 // Unpacks the first `count` of these dumps.
-pub simd fn Batch.load(edit self, layout: Layout, dumps: [u8], count: Size) {
+pub fn Batch.load(edit self, layout: Layout, dumps: [u8], count: Size) {
   stride = dump.total_size(layout.preset_size)
   @size = count
   septets.unpack(dumps[dump.header_size..], stride, edit @rows)
-  for index, parameter in layout.parameters { @codes[index] = parameter.field.read(@rows) }
-}
-
-// Writes each parameter's codes into its field.
-pub simd fn Batch.store_codes(edit self, layout: Layout) {
-  for index, parameter in layout.parameters { parameter.field.write(edit @rows, @codes[index]) }
 }
 
 // Adds a dump for each preset, numbered from `first` in a bank of `count`.
@@ -50,8 +39,8 @@ pub fn Batch.write_dumps(
   require first + @size <= count
 
   spec size = dump.total_size(layout.preset_size)
-  claim out.size == (old out).size + @size * size
-  claim every lane in 0..@size {
+  tested claim out.size == (old out).size + @size * size
+  tested claim every lane in 0..@size {
     dump.is_intact(out[(old out).size + lane * size..][..size], layout.header(first + lane, count))
   }
 

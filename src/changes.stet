@@ -42,7 +42,7 @@ pub simd fn find(plan: Plan, migration: Migration) -> List<Change> {
     pair = link.pair
     (before, after, inexact) =
       (was_active[pair.source], is_active[pair.target], migration.inexact[index])
-    altered: Kind = if link.conversion.method is :clip(_) {
+    altered: Kind = if link.conversion.method is not :translate(_) {
       :clipped(pair)
     } else {
       :substituted(pair)
@@ -83,11 +83,8 @@ inline fn note_lost_route(
 
   route = plan.target.routes[slot]
   lost = was_live & ~migration.activity_after.active[route.depth]
-  no_destination = plan.target.parameters[route.destination].neutral_lanes(
-    migration.after.codes[route.destination]
-  )
-  no_source =
-    plan.target.parameters[route.source].neutral_lanes(migration.after.codes[route.source])
+  no_destination = plan.target.parameters[route.destination].neutral_lanes(migration.after.rows)
+  no_source = plan.target.parameters[route.source].neutral_lanes(migration.after.rows)
   note(edit changes, :lost_route(index, :no_destination), lost & no_destination)
   note(edit changes, :lost_route(index, :no_source), lost & ~no_destination & no_source)
   note(edit changes, :lost_route(index, :no_effect), lost & ~no_destination & ~no_source)

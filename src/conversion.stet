@@ -1,12 +1,13 @@
 // Turns one model's codes for a parameter into another's.
 
-import ./lanes { Codes, LaneSet, all_lanes, codes_of, lanes_where }
+import ./field { Field }
+import ./lanes { LaneSet, Row, all_lanes, codes_of, lanes_where, row_of }
 import ./layout { Choice, Parameter, Range }
 import ./lookup { Lookup }
 
-pub type Conversion { pub readonly method: Method, neutrals: Neutrals? }
+pub type Conversion { from: Field, to: Field, pub readonly method: Method, neutrals: Neutrals? }
 
-pub type Method = clip(Clip) | translate(Translation)
+pub type Method = clip(Clip) | clip_narrow(NarrowClip) | translate(Translation)
 
 // The codes of two different neutral values. One becomes the other, whatever the method says.
 data Neutrals { source: u16, target: u16 }
@@ -14,13 +15,16 @@ data Neutrals { source: u16, target: u16 }
 // Returns none if one parameter is a number and the other is a choice.
 pub fn Conversion.between(source: Parameter, target: Parameter) -> Conversion? {
   method: Method = match (source.values, target.values) {
+    (:number(from), :number(to)) if source.field.is_narrow() and target.field.is_narrow() =>
+      :clip_narrow(NarrowClip.of(Clip.between(from, to)))
     (:number(from), :number(to)) => :clip(Clip.between(from, to))
     (:choice(from), :choice(to)) =>
       :translate(Translation.between(from, to, u8(target.default_code)))
     else => return none
   }
 
-  Conversion { method, neutrals: Neutrals.between(source, target) }
+  neutrals = Neutrals.between(source, target)
+  Conversion { from: source.field, to: target.field, method, neutrals }
 }
 
 fn Neutrals.between(source: Parameter, target: Parameter) -> Neutrals? {
@@ -28,11 +32,22 @@ fn Neutrals.between(source: Parameter, target: Parameter) -> Neutrals? {
   Neutrals { source: source.default_code, target: target.default_code }
 }
 
-// Sets `converted`, and returns the lanes in which it isn't the same value.
-pub inline fn Conversion.apply(self, codes: Codes, edit converted: Codes) -> LaneSet {
+// Sets the target's field from the source's, and returns the lanes in which it isn't the same
+// value.
+pub inline fn Conversion.apply(self, before: [Row], edit after: [Row]) -> LaneSet {
   inexact = match @method {
     :clip(clip) => {
-      converted = codes_of(lane => clip.convert(codes[lane]))
+      codes = @from.read(before)
+      @to.write(edit after, codes_of(lane => clip.convert(codes[lane])))
+      if clip.ranges_overlap {
+        lanes_where(lane => clip.is_outside(codes[lane]))
+      } else {
+        all_lanes
+      }
+    }
+    :clip_narrow(clip) => {
+      codes = @from.read_narrow(before)
+      @to.write_narrow(edit after, row_of(lane => clip.convert(codes[lane])))
       if clip.ranges_overlap {
         lanes_where(lane => clip.is_outside(codes[lane]))
       } else {
@@ -40,15 +55,21 @@ pub inline fn Conversion.apply(self, codes: Codes, edit converted: Codes) -> Lan
       }
     }
     :translate(translation) => {
-      found = translation.codes.get(codes)
-      converted = codes_of(lane => found[lane])
+      codes = @from.read_narrow(before)
+      @to.write_narrow(edit after, translation.codes.get(codes))
       translation.inexact.has(codes)
     }
   }
 
   Neutrals { source, target } = @neutrals else return inexact
-  converted = codes_of(lane => if codes[lane] == source { target } else { converted[lane] })
-  inexact | lanes_where(lane => codes[lane] == source)
+  (codes, converted) = (@from.read(before), @to.read(after))
+  @to.write(edit after, codes_of(lane => if codes[lane] == source {
+    target
+  } else {
+    converted[lane]
+  }))
+
+  inexact | @from.lanes_with(before, source)
 }
 
 // A number keeps its value if the target's range has it, and otherwise goes to the nearer end. The
@@ -80,6 +101,40 @@ inline fn Clip.convert(self, code: u16) -> u16 {
 
 inline fn Clip.is_outside(self, code: u16) -> Bool {
   @from.step_of(code) -% @first_step > @last_step -% @first_step
+}
+
+// The same, between two fields of at most eight bits.
+pub type NarrowClip {
+  low_code: u8,
+  from_mask: u8,
+  to_mask: u8,
+  first_step: u8,
+  last_step: u8,
+  first_code: u8,
+  ranges_overlap: Bool,
+}
+
+fn NarrowClip.of(clip: Clip) -> NarrowClip {
+  NarrowClip {
+    low_code: u8(clip.from.low_code),
+    from_mask: u8(clip.from.mask),
+    to_mask: u8(clip.to_mask),
+    first_step: u8(clip.first_step),
+    last_step: u8(clip.last_step),
+    first_code: u8(clip.first_code),
+    ranges_overlap: clip.ranges_overlap,
+  }
+}
+
+inline fn NarrowClip.step_of(self, code: u8) -> u8 { (code -% @low_code) & @from_mask }
+
+inline fn NarrowClip.convert(self, code: u8) -> u8 {
+  step = min(max(@step_of(code), @first_step), @last_step)
+  (step -% @first_step +% @first_code) & @to_mask
+}
+
+inline fn NarrowClip.is_outside(self, code: u8) -> Bool {
+  @step_of(code) -% @first_step > @last_step -% @first_step
 }
 
 // A number becomes the nearest one that the target has, and counts as exact only if it's the same.

@@ -1,3 +1,4 @@
+import ./lanes { zero_row }
 import ./layout_parser
 
 fn parameter(lines: Str) -> Parameter {
@@ -7,10 +8,11 @@ fn parameter(lines: Str) -> Parameter {
 // Returns the converted value, with a ~ before it if it's inexact.
 fn convert(from: Str, to: Str, code: u16) -> Text {
   conversion = Conversion.between(parameter(from), parameter(to)) else return "impossible"
-  var converted = codes_of(_ => 0)
-  inexact = conversion.apply(codes_of(_ => code), edit converted)
+  var before = [zero_row; 2], after = [zero_row; 2]
+  parameter(from).field.write(edit before, codes_of(_ => code))
+  inexact = conversion.apply(before, edit after)
   var text = if inexact == 0 { "" } else { "~" }
-  parameter(to).write_value(converted[31], edit text)
+  parameter(to).write_value(parameter(to).field.read_lane(after, 63), edit text)
   text
 }
 

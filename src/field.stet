@@ -1,6 +1,6 @@
 // A run of bits in one or two of a preset's bytes.
 
-import ./lanes { Codes, Row, codes_of, row_of }
+import ./lanes { Codes, Lane, LaneSet, Row, codes_of, lanes_where, row_of }
 
 pub type Shift = Int where 0 <= it < 8
 pub type Width = Int where 1 <= it <= 16
@@ -27,6 +27,34 @@ pub inline fn Field.read(self, rows: [Row]) -> Codes {
   codes_of(lane => ((u16(low[lane]) | (u16(high[lane]) << 8)) >> shift) & mask)
 }
 
+// A narrow field's codes fit in bytes, so they take half as many vectors.
+pub inline fn Field.is_narrow(self) -> Bool { @width <= 8 }
+
+pub inline fn Field.read_narrow(self, rows: [Row]) -> Row {
+  (shift, mask) = (@shift, u8.wrap(@mask()))
+  low = row_of(lane => rows[@low_byte][lane] >> shift)
+  if @high_byte == @low_byte { return row_of(lane => low[lane] & mask) }
+
+  high = rows[@high_byte]
+  rise = (8 - shift) & 7
+  row_of(lane => (low[lane] | (high[lane] <<% rise)) & mask)
+}
+
+pub inline fn Field.read_lane(self, rows: [Row], lane: Lane) -> u16 {
+  ((u16(rows[@low_byte][lane]) | (u16(rows[@high_byte][lane]) << 8)) >> @shift) & @mask()
+}
+
+// The lanes in which the field has this code. It's compared where it lies, with no shift.
+pub inline fn Field.lanes_with(self, rows: [Row], code: u16) -> LaneSet {
+  (word, mask) = (code <<% @shift, @mask() <<% @shift)
+  (low, high) = (rows[@low_byte], rows[@high_byte])
+  (low_bits, low_mask) = (u8.wrap(word), u8.wrap(mask))
+  (high_bits, high_mask) = (u8(word >> 8), u8(mask >> 8))
+  lanes_where(
+    lane => (((low[lane] ^ low_bits) & low_mask) | ((high[lane] ^ high_bits) & high_mask)) == 0
+  )
+}
+
 // Stores the low bits of each code, and leaves the bits around the field alone.
 pub inline fn Field.write(self, edit rows: [Row], codes: Codes) {
   shift = @shift
@@ -35,6 +63,16 @@ pub inline fn Field.write(self, edit rows: [Row], codes: Codes) {
   merge(edit rows[@low_byte], row_of(lane => u8.wrap(words[lane])), u8.wrap(mask))
   if @high_byte != @low_byte {
     merge(edit rows[@high_byte], row_of(lane => u8(words[lane] >> 8)), u8(mask >> 8))
+  }
+}
+
+pub inline fn Field.write_narrow(self, edit rows: [Row], codes: Row) {
+  shift = @shift
+  mask = @mask() <<% shift
+  merge(edit rows[@low_byte], row_of(lane => codes[lane] <<% shift), u8.wrap(mask))
+  if @high_byte != @low_byte {
+    fall = (8 - shift) & 7
+    merge(edit rows[@high_byte], row_of(lane => codes[lane] >> fall), u8(mask >> 8))
   }
 }
 

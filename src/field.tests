@@ -33,4 +33,14 @@ test "a write changes just the field's bits, and a read gives it back" {
   field.write(edit rows, codes)
   expect rows == expected
   expect field.read(rows) == codes
+  expect codes_of(lane => field.read_lane(rows, lane)) == codes
+  expect field.lanes_with(rows, codes[9]) == lanes_where(lane => codes[lane] == codes[9])
+
+  if field.is_narrow() {
+    narrow = row_of(lane => u8(codes[lane]))
+    rows = copy before
+    field.write_narrow(edit rows, narrow)
+    expect rows == expected
+    expect field.read_narrow(rows) == narrow
+  }
 }

@@ -1,9 +1,9 @@
-// Presets are worked on 32 at a time, with one preset in each lane of a vector. All of them have
-// the same layout, so one shift, comparison or lookup handles a parameter in all 32.
+// Presets are worked on 64 at a time, with one preset in each lane of a vector. All of them have
+// the same layout, so one shift, comparison or lookup handles a parameter in all 64.
 
 import masks
 
-pub const lane_count = 32
+pub const lane_count = 64
 
 pub type Lane = Int where 0 <= it < lane_count
 
@@ -14,9 +14,9 @@ pub type Row = [u8; lane_count]
 pub type Codes = [u16; lane_count]
 
 // A bit for each lane.
-pub type LaneSet = u32
+pub type LaneSet = u64
 
-pub const all_lanes: LaneSet = 0xffff_ffff
+pub const all_lanes: LaneSet = 0xffff_ffff_ffff_ffff
 pub const zero_row: Row = [0; lane_count]
 
 pub inline fn row_of(byte_in: fn(Lane) -> u8) -> Row {
@@ -31,8 +31,10 @@ pub inline fn codes_of(code_in: fn(Lane) -> u16) -> Codes {
   codes
 }
 
-pub inline fn lanes_where(holds: fn(Lane) -> Bool) -> LaneSet { masks.bitmask_x32(holds) }
+pub inline fn lanes_where(holds: fn(Lane) -> Bool) -> LaneSet { masks.bitmask_x64(holds) }
 
-pub fn first_lanes(count: Size) -> LaneSet { u32((1 << count) - 1) }
+pub fn first_lanes(count: Size) -> LaneSet {
+  if count == lane_count { all_lanes } else { (u64(1) << count) - 1 }
+}
 
 pub fn has_lane(set: LaneSet, lane: Lane) -> Bool { (set >> lane) & 1 == 1 }

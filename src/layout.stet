@@ -2,7 +2,7 @@
 
 import ./dump { Header, ModelId, PresetCount, PresetSize }
 import ./field { Field }
-import ./lanes { Codes, LaneSet, lanes_where }
+import ./lanes { LaneSet, Row, lanes_where }
 import ./lookup { Lookup }
 
 pub data Layout {
@@ -87,19 +87,27 @@ pub fn Choice.code_of(self, name: Str) -> u8? {
 }
 
 // The lanes whose code stands for none of the parameter's values.
-pub inline fn Parameter.invalid_lanes(self, codes: Codes) -> LaneSet {
+pub inline fn Parameter.invalid_lanes(self, rows: [Row]) -> LaneSet {
   match @values {
     :number(range) => {
       span = range.span()
-      lanes_where(lane => range.step_of(codes[lane]) > span)
+      if span == range.mask { return 0 }
+
+      if @field.is_narrow() {
+        codes = @field.read_narrow(rows)
+        (low_code, mask, last) = (u8.wrap(range.low_code), u8.wrap(range.mask), u8.wrap(span))
+        lanes_where(lane => ((codes[lane] -% low_code) & mask) > last)
+      } else {
+        codes = @field.read(rows)
+        lanes_where(lane => range.step_of(codes[lane]) > span)
+      }
     }
-    :choice(choice) => ~choice.known.has(codes)
+    :choice(choice) => ~choice.known.has(@field.read_narrow(rows))
   }
 }
 
-pub inline fn Parameter.neutral_lanes(self, codes: Codes) -> LaneSet {
-  code = @default_code
-  if @is_default_neutral { lanes_where(lane => codes[lane] == code) } else { 0 }
+pub inline fn Parameter.neutral_lanes(self, rows: [Row]) -> LaneSet {
+  if @is_default_neutral { @field.lanes_with(rows, @default_code) } else { 0 }
 }
 
 // Adds the value that a valid code stands for, in the layout's words.

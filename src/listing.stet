@@ -43,9 +43,9 @@ fn write_run(run: Run, edit presets: Batch, edit out: List<u8>) {
       lines.clear()
       lines.add("{first + lane + 1} ")
       presets.write_name(run.layout, lane, edit lines)
-      for index, parameter in run.layout.parameters {
+      for parameter in run.layout.parameters {
         lines.add("\n  {parameter.name} ")
-        parameter.write_value(presets.codes[index][lane], edit lines)
+        parameter.write_value(parameter.field.read_lane(presets.rows, lane), edit lines)
       }
 
       lines.push('\n')

@@ -1,7 +1,7 @@
 // A table from a choice's codes to bytes. One shuffle looks up a page of 16 entries in every lane,
 // and most choices need only one page.
 
-import ./lanes { Codes, LaneSet, Row, lane_count, lanes_where, row_of }
+import ./lanes { LaneSet, Row, lane_count, lanes_where, row_of }
 
 const page_size = 16
 
@@ -20,15 +20,13 @@ pub fn Lookup.of(entries: [(u8, u8)]) -> Lookup {
 
 pub fn Lookup.of_set(codes: [u8]) -> Lookup { Lookup.of(codes.map(code => (code, u8(1)))) }
 
-// The codes have to come from a field of at most eight bits.
-pub inline fn Lookup.get(self, codes: Codes) -> Row {
-  narrow = row_of(lane => u8.wrap(codes[lane]))
+pub inline fn Lookup.get(self, codes: Row) -> Row {
   var bytes = [u8(0); lane_count]
   for index, page in @pages {
     page_number = u8(index)
-    found = row_of(lane => page[Int(narrow[lane] & 15)])
+    found = row_of(lane => page[Int(codes[lane] & 15)])
     for lane in 0..lane_count {
-      bytes[lane] = if narrow[lane] >> 4 == page_number { found[lane] } else { bytes[lane] }
+      bytes[lane] = if codes[lane] >> 4 == page_number { found[lane] } else { bytes[lane] }
     }
   }
 
@@ -36,7 +34,7 @@ pub inline fn Lookup.get(self, codes: Codes) -> Row {
 }
 
 // The lanes whose code is in a table that `of_set` made.
-pub inline fn Lookup.has(self, codes: Codes) -> LaneSet {
+pub inline fn Lookup.has(self, codes: Row) -> LaneSet {
   found = @get(codes)
   lanes_where(lane => found[lane] != 0)
 }

@@ -17,9 +17,17 @@ pub type Migration {
 }
 
 pub fn Migration.new(plan: Plan) -> Migration {
+  // What's the same in every preset is written once. A conversion changes only its own field.
+  var after = Batch(plan.target)
+  after.rows[plan.target.name.at..][..plan.target.name.length].fill(row_of(_ => ' '))
+  for index in plan.added {
+    parameter = plan.target.parameters[index]
+    parameter.field.write(edit after.rows, codes_of(_ => parameter.default_code))
+  }
+
   Migration {
     before: Batch(plan.source),
-    after: Batch(plan.target),
+    after,
     activity_before: Activity(plan.source),
     activity_after: Activity(plan.target),
     inexact: List.filled(plan.links.size, LaneSet(0)),
@@ -35,25 +43,16 @@ pub simd fn Migration.convert(edit self, plan: Plan, source: Run, first: PresetC
   if plan.is_same_model() { @after.rows.copy_from(@before.rows) }
 
   (from, to) = (plan.source.name, plan.target.name)
-  for i in 0..to.length {
-    @after.rows[to.at + i] = if i < from.length {
-      @before.rows[from.at + i]
-    } else {
-      row_of(_ => ' ')
-    }
-  }
+  kept = min(from.length, to.length)
+  @after.rows[to.at..][..kept].copy_from(@before.rows[from.at..][..kept])
 
   for index, link in plan.links {
-    @inexact[index] =
-      link.conversion.apply(@before.codes[link.pair.source], edit @after.codes[link.pair.target])
+    @inexact[index] = link.conversion.apply(@before.rows, edit @after.rows)
   }
+}
 
-  for index in plan.added {
-    code = plan.target.parameters[index].default_code
-    @after.codes[index] = codes_of(_ => code)
-  }
-
-  @after.store_codes(plan.target)
-  @activity_before.update(plan.source, @before.codes)
-  @activity_after.update(plan.target, @after.codes)
+// Works out what's active in the latest batch. Only its changes depend on that, and not its dumps.
+pub fn Migration.find_activity(edit self, plan: Plan) {
+  @activity_before.update(plan.source, @before.rows)
+  @activity_after.update(plan.target, @after.rows)
 }

@@ -44,7 +44,7 @@ test "a bank converted to its own model comes back byte for byte, spare bits and
   size = each(4..=18)
   text = old_text.replace("size 4", "size {size}")
   var rng = random.new(u64(size))
-  presets = List.filled_by(each(1, 32, 33), _ => {
+  presets = List.filled_by(each(1, 32, 33, 64, 65), _ => {
     var preset = List.filled_by(size, _ => u8(rng.below(256)))
     preset[2] = u8.wrap(rng.below(201) - 100)
     preset[3] &= 0x7f

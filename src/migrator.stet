@@ -50,6 +50,7 @@ fn migrate_run(
   var changed: Size = 0, lines = ""
   for first in run.start..run.end by lane_count {
     migration.convert(plan, run, first)
+    migration.find_activity(plan)
     found = changes.find(plan, migration)
     changed += (changes.changed_lanes(found) & migration.before.lanes()).count_ones()
     match goal {

@@ -70,9 +70,11 @@ fn Preset.write_both(self, label: Str, pair: Pair, edit out: Text) {
 }
 
 fn Preset.write_old_value(self, index: Size, edit out: Text) {
-  @plan.source.parameters[index].write_value(@migration.before.codes[index][@lane], edit out)
+  parameter = @plan.source.parameters[index]
+  parameter.write_value(parameter.field.read_lane(@migration.before.rows, @lane), edit out)
 }
 
 fn Preset.write_new_value(self, index: Size, edit out: Text) {
-  @plan.target.parameters[index].write_value(@migration.after.codes[index][@lane], edit out)
+  parameter = @plan.target.parameters[index]
+  parameter.write_value(parameter.field.read_lane(@migration.after.rows, @lane), edit out)
 }

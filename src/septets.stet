@@ -1,4 +1,4 @@
-// Converts between 32 seven-bit payloads and the rows of their bytes.
+// Converts between 64 seven-bit payloads and the rows of their bytes.
 //
 // A payload is a series of groups. Each has one septet with the top bits of up to seven bytes, the
 // first byte's in bit 0, and then the low seven bits of each of those bytes.
@@ -50,7 +50,7 @@ simd fn unpack_tiles(wire: [u8], stride: Stride, edit rows: [Row]) {
   }
 }
 
-// Writes 32 payloads to `wire`, and overwrites up to `overhang` bytes after each. The rows past the
+// Writes 64 payloads to `wire`, and overwrites up to `overhang` bytes after each. The rows past the
 // end of a preset supply the unused top bits of its last group.
 pub simd fn pack(rows: [Row], stride: Stride, edit wire: [u8]) {
   for index in 0..rows.size / tile_bytes {
@@ -67,7 +67,7 @@ pub simd fn pack(rows: [Row], stride: Stride, edit wire: [u8]) {
   }
 }
 
-// Vector i holds payload i in its first half, and payload i + 16 in its second.
+// Vector i holds the payloads i, i + 16, i + 32 and i + 48, one in each quarter.
 inline fn load_tile(wire: [u8], stride: Stride) -> Tile {
   require (lane_count - 1) * stride + tile_septets <= wire.size
 
@@ -75,6 +75,8 @@ inline fn load_tile(wire: [u8], stride: Stride) -> Tile {
   for i in 0..16 {
     for k in 0..16 { tile[i][k] = wire[i * stride + k] }
     for k in 0..16 { tile[i][16 + k] = wire[(i + 16) * stride + k] }
+    for k in 0..16 { tile[i][32 + k] = wire[(i + 32) * stride + k] }
+    for k in 0..16 { tile[i][48 + k] = wire[(i + 48) * stride + k] }
   }
 
   tile
@@ -86,10 +88,12 @@ inline fn store_tile(tile: Tile, stride: Stride, edit wire: [u8]) {
   for i in 0..16 {
     for k in 0..16 { wire[i * stride + k] = tile[i][k] }
     for k in 0..16 { wire[(i + 16) * stride + k] = tile[i][16 + k] }
+    for k in 0..16 { wire[(i + 32) * stride + k] = tile[i][32 + k] }
+    for k in 0..16 { wire[(i + 48) * stride + k] = tile[i][48 + k] }
   }
 }
 
-// Transposes both 16 by 16 halves of a tile. A byte's position has four bits for its row and four
+// Transposes each 16 by 16 quarter of a tile. A byte's position has four bits for its row and four
 // for its column, and each interleaving rotates those eight bits by one.
 inline fn transpose(tile: Tile) -> Tile { interleave(interleave(interleave(interleave(tile)))) }
 
@@ -103,7 +107,7 @@ inline fn interleave(tile: Tile) -> Tile {
   out
 }
 
-// Alternates eight bytes of each vector, in each half. That's one shuffle instruction.
+// Alternates eight bytes of each vector, in each quarter. That's one shuffle instruction.
 inline fn zip(even: Row, odd: Row, start: Size) -> Row {
   row_of(lane => {
     from = lane / 16 * 16 + start + lane % 16 / 2

@@ -21,7 +21,7 @@ test "packing and unpacking match the plain version" {
   expect unpacked[..size] == rows[..size]
 }
 
-test "fewer than 32 payloads leave the other lanes zero" {
+test "fewer than 64 payloads leave the other lanes zero" {
   var rows = blank_rows(1)
   unpack([1, 0x7f], 20, edit rows)
   expect rows[0] == row_of(lane => if lane == 0 { 0xff } else { 0 })
