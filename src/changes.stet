@@ -1,12 +1,8 @@
 // Finds what didn't carry over in a batch. A preset with no change is called unchanged.
 
 import ./lanes { LaneSet, lanes_where }
-import ./layout { Parameter }
 import ./migration { Migration }
 import ./plan { Pair, Plan }
-
-// One kind of change, and the presets that it happened to.
-pub data Change { kind: Kind, lanes: LaneSet }
 
 pub type Kind =
   | renamed
@@ -26,83 +22,104 @@ pub table Cause  | message: Str {
   no_effect      | "it has no effect there"
 }
 
-pub simd fn find(plan: Plan, migration: Migration) -> List<Change> {
-  was_active = migration.activity_before.active
-  is_active = migration.activity_after.active
-
-  // A lost route is one change, so its parts aren't listed as well.
-  var lost_routes = List<Change>(), lost = List<LaneSet>()
-  for index in 0..plan.source.routes.size {
-    lost.push(note_lost_route(edit lost_routes, plan, migration, index))
-  }
-
-  var changes = List<Change>()
-  note(edit changes, :renamed, cut_names(plan, migration))
-  for index, link in plan.links {
+// Every change that a plan could make, in the order of the report. A change's position in this list
+// is its number.
+pub fn possible(plan: Plan) -> List<Kind> {
+  var kinds: List<Kind> = [:renamed]
+  for link in plan.links {
     pair = link.pair
-    (before, after, inexact) =
-      (was_active[pair.source], is_active[pair.target], migration.inexact[index])
-    altered: Kind = if link.conversion.method is not :translate(_) {
-      :clipped(pair)
-    } else {
-      :substituted(pair)
-    }
-
-    listed = before & ~lost_with_route(plan.source.parameters[pair.source], lost)
-    note(edit changes, altered, listed & inexact)
-    note(edit changes, :deactivated(pair), listed & ~after & ~inexact)
-    note(edit changes, :activated(pair), after & ~before)
-  }
-
-  for index in plan.dropped {
-    note(
-      edit changes,
-      :dropped(index),
-      was_active[index] & ~lost_with_route(plan.source.parameters[index], lost),
+    kinds.push(
+      if link.conversion.method is :translate(_) { :substituted(pair) } else { :clipped(pair) }
     )
+    kinds.push(:deactivated(pair))
+    kinds.push(:activated(pair))
   }
 
-  for index in plan.added { note(edit changes, :added(index), is_active[index]) }
-  changes.append(lost_routes)
-  changes
+  for index in plan.dropped { kinds.push(:dropped(index)) }
+  for index in plan.added { kinds.push(:added(index)) }
+  for index in 0..plan.source.routes.size {
+    for cause in Cause.all { kinds.push(:lost_route(index, cause)) }
+  }
+
+  kinds
 }
 
-// Returns the lanes in which one of the source's routes is lost.
-inline fn note_lost_route(
-  edit changes: List<Change>,
-  plan: Plan,
-  migration: Migration,
-  index: Size,
-) -> LaneSet {
-  depth = plan.source.routes[index].depth
-  was_live = migration.activity_before.active[depth]
-  slot = plan.slots[index] else {
-    note(edit changes, :lost_route(index, :no_slot), was_live)
-    return was_live
+const kinds_per_link = 3
+const cause_count = 4
+
+// What happened in the latest batch. Its memory is reused for the next.
+pub type Changes {
+  pub readonly lanes: List<LaneSet>,  // the presets that each change happened to, by its number
+  listed: List<LaneSet>,  // where each source parameter is active, and not in a lost route
+}
+
+pub fn Changes.new(plan: Plan) -> Changes {
+  count = 1
+    + kinds_per_link * plan.links.size
+    + plan.dropped.size
+    + plan.added.size
+    + cause_count * plan.source.routes.size
+  Changes {
+    lanes: List.filled(count, LaneSet(0)),
+    listed: List.filled(plan.source.parameters.size, LaneSet(0)),
   }
+}
+
+// Returns the presets that have any change.
+pub simd fn Changes.find(edit self, plan: Plan, migration: Migration) -> LaneSet {
+  was_active = migration.activity_before.active
+  is_active = migration.activity_after.active
+  first_dropped = 1 + kinds_per_link * plan.links.size
+  first_added = first_dropped + plan.dropped.size
+  first_lost = first_added + plan.added.size
+
+  // A lost route is one change, so its parts aren't listed as well.
+  @listed.copy_from(was_active)
+  for index, route in plan.source.routes {
+    by_cause = lost_lanes(plan, migration, index)
+    @lanes[first_lost + cause_count * index..][..cause_count].copy_from(by_cause)
+    lost = by_cause[0] | by_cause[1] | by_cause[2] | by_cause[3]
+    for part in [route.source, route.destination, route.depth] { @listed[part] &= ~lost }
+  }
+
+  @lanes[0] = cut_names(plan, migration)
+  for index, link in plan.links {
+    (before, listed) = (was_active[link.pair.source], @listed[link.pair.source])
+    (after, inexact) = (is_active[link.pair.target], migration.inexact[index])
+    edit kinds = @lanes[1 + kinds_per_link * index..][..kinds_per_link]
+    kinds[0] = listed & inexact
+    kinds[1] = listed & ~after & ~inexact
+    kinds[2] = after & ~before
+  }
+
+  for i, index in plan.dropped { @lanes[first_dropped + i] = @listed[index] }
+  for i, index in plan.added { @lanes[first_added + i] = is_active[index] }
+
+  used = migration.before.lanes()
+  var changed: LaneSet = 0
+  for edit lanes in @lanes {
+    lanes &= used
+    changed |= lanes
+  }
+
+  changed
+}
+
+// The lanes in which one of the source's routes is lost, for each cause in turn.
+inline fn lost_lanes(plan: Plan, migration: Migration, index: Size) -> [LaneSet; cause_count] {
+  was_live = migration.activity_before.active[plan.source.routes[index].depth]
+  slot = plan.slots[index] else return [was_live, 0, 0, 0]
 
   route = plan.target.routes[slot]
   lost = was_live & ~migration.activity_after.active[route.depth]
   no_destination = plan.target.parameters[route.destination].neutral_lanes(migration.after.rows)
   no_source = plan.target.parameters[route.source].neutral_lanes(migration.after.rows)
-  note(edit changes, :lost_route(index, :no_destination), lost & no_destination)
-  note(edit changes, :lost_route(index, :no_source), lost & ~no_destination & no_source)
-  note(edit changes, :lost_route(index, :no_effect), lost & ~no_destination & ~no_source)
-  lost
-}
-
-inline fn lost_with_route(parameter: Parameter, lost: [LaneSet]) -> LaneSet {
-  if parameter.route is some(route) { lost[route] } else { 0 }
-}
-
-pub fn changed_lanes(changes: [Change]) -> LaneSet {
-  var changed: LaneSet = 0
-  for change in changes { changed |= change.lanes }
-  changed
-}
-
-inline fn note(edit changes: List<Change>, kind: Kind, lanes: LaneSet) {
-  if lanes != 0 { changes.push(Change { kind, lanes }) }
+  [
+    0,
+    lost & no_destination,
+    lost & ~no_destination & no_source,
+    lost & ~no_destination & ~no_source,
+  ]
 }
 
 // The presets whose name is too long for the target.

@@ -69,7 +69,7 @@ pub inline fn Conversion.apply(self, before: [Row], edit after: [Row]) -> LaneSe
     converted[lane]
   }))
 
-  inexact | @from.lanes_with(before, source)
+  inexact | lanes_where(lane => codes[lane] == source)
 }
 
 // A number keeps its value if the target's range has it, and otherwise goes to the nearer end. The

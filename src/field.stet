@@ -44,14 +44,33 @@ pub inline fn Field.read_lane(self, rows: [Row], lane: Lane) -> u16 {
   ((u16(rows[@low_byte][lane]) | (u16(rows[@high_byte][lane]) << 8)) >> @shift) & @mask()
 }
 
-// The lanes in which the field has this code. It's compared where it lies, with no shift.
-pub inline fn Field.lanes_with(self, rows: [Row], code: u16) -> LaneSet {
-  (word, mask) = (code <<% @shift, @mask() <<% @shift)
+// One code of a field, as the bits that it has where it lies. Comparing them needs no shift.
+pub data Pattern {
+  low_byte: Size,
+  high_byte: Size,
+  low_bits: u8,
+  low_mask: u8,
+  high_bits: u8,
+  high_mask: u8,
+}
+
+pub fn Field.pattern(self, code: u16) -> Pattern {
+  (word, mask) = (code << @shift, @mask() << @shift)
+  Pattern {
+    low_byte: @low_byte,
+    high_byte: @high_byte,
+    low_bits: u8.wrap(word),
+    low_mask: u8.wrap(mask),
+    high_bits: u8(word >> 8),
+    high_mask: u8(mask >> 8),
+  }
+}
+
+// The lanes in which the field has the code.
+pub inline fn Pattern.lanes(self, rows: [Row]) -> LaneSet {
   (low, high) = (rows[@low_byte], rows[@high_byte])
-  (low_bits, low_mask) = (u8.wrap(word), u8.wrap(mask))
-  (high_bits, high_mask) = (u8(word >> 8), u8(mask >> 8))
   lanes_where(
-    lane => (((low[lane] ^ low_bits) & low_mask) | ((high[lane] ^ high_bits) & high_mask)) == 0
+    lane => (((low[lane] ^ @low_bits) & @low_mask) | ((high[lane] ^ @high_bits) & @high_mask)) == 0
   )
 }
 

@@ -34,7 +34,7 @@ test "a write changes just the field's bits, and a read gives it back" {
   expect rows == expected
   expect field.read(rows) == codes
   expect codes_of(lane => field.read_lane(rows, lane)) == codes
-  expect field.lanes_with(rows, codes[9]) == lanes_where(lane => codes[lane] == codes[9])
+  expect field.pattern(codes[9]).lanes(rows) == lanes_where(lane => codes[lane] == codes[9])
 
   if field.is_narrow() {
     narrow = row_of(lane => u8(codes[lane]))

@@ -107,7 +107,7 @@ pub inline fn Parameter.invalid_lanes(self, rows: [Row]) -> LaneSet {
 }
 
 pub inline fn Parameter.neutral_lanes(self, rows: [Row]) -> LaneSet {
-  if @is_default_neutral { @field.lanes_with(rows, @default_code) } else { 0 }
+  if @is_default_neutral { @field.pattern(@default_code).lanes(rows) } else { 0 }
 }
 
 // Adds the value that a valid code stands for, in the layout's words.

@@ -5,25 +5,29 @@ import ./lanes { LaneSet, Row, lane_count, lanes_where, row_of }
 
 const page_size = 16
 
-pub type Lookup { pages: List<[u8; page_size]> = [] } where pages.size <= 256 / page_size
+type Page = [u8; page_size]
+
+pub type Lookup { first: Page, later: List<Page> } where later.size < 256 / page_size
 
 // Makes a table of (code, byte) pairs, in which any other code has 0.
 pub fn Lookup.of(entries: [(u8, u8)]) -> Lookup {
-  var pages = List<[u8; page_size]>()
+  var pages: List<Page> = [[0; page_size]]
   for (code, byte) in entries {
     pages.grow_to(Int(code) / page_size + 1, [0; page_size])
     pages[code / page_size][code % page_size] = byte
   }
 
-  Lookup { pages }
+  Lookup { first: pages[0], later: pages[1..] }
 }
 
 pub fn Lookup.of_set(codes: [u8]) -> Lookup { Lookup.of(codes.map(code => (code, u8(1)))) }
 
 pub inline fn Lookup.get(self, codes: Row) -> Row {
-  var bytes = [u8(0); lane_count]
-  for index, page in @pages {
-    page_number = u8(index)
+  first = @first
+  first_found = row_of(lane => first[Int(codes[lane] & 15)])
+  var bytes = row_of(lane => if codes[lane] < page_size { first_found[lane] } else { 0 })
+  for index, page in @later {
+    page_number = u8(index + 1)
     found = row_of(lane => page[Int(codes[lane] & 15)])
     for lane in 0..lane_count {
       bytes[lane] = if codes[lane] >> 4 == page_number { found[lane] } else { bytes[lane] }

@@ -53,6 +53,6 @@ pub simd fn Migration.convert(edit self, plan: Plan, source: Run, first: PresetC
 
 // Works out what's active in the latest batch. Only its changes depend on that, and not its dumps.
 pub fn Migration.find_activity(edit self, plan: Plan) {
-  @activity_before.update(plan.source, @before.rows)
-  @activity_after.update(plan.target, @after.rows)
+  @activity_before.update(plan.source_rules, @before)
+  @activity_after.update(plan.target_rules, @after)
 }

@@ -3,7 +3,7 @@
 import ./bank { Run }
 import ./bank_file { BankFile }
 import ./batch
-import ./changes
+import ./changes { Changes, Kind }
 import ./conveyor { Output }
 import ./lanes { lane_count }
 import ./migration { Migration }
@@ -22,42 +22,45 @@ pub fn migrate(plan: Plan, source: BankFile, goal: Goal) -> Size {
     :count => :nowhere
   }
 
+  kinds = changes.possible(plan)
   share = batch.share_of_work(max(plan.source.preset_size, plan.target.preset_size))
   conveyor.run(
     source.count.ceil_div(share),
     output,
-    () => Worker { migration: Migration(plan) },
+    () => Worker { migration: Migration(plan), found: Changes(plan) },
     (edit worker, index, edit out) => source.with_run(
       index * share,
       share,
       edit worker.dumps,
       run => {
-        migrate_run(plan, run, goal, edit worker.migration, edit out)
+        migrate_run(plan, run, goal, kinds, edit worker.migration, edit worker.found, edit out)
       },
     ),
   )
 }
 
-type Worker { migration: Migration, dumps: List<u8> = [] }
+type Worker { migration: Migration, found: Changes, dumps: List<u8> = [] }
 
 fn migrate_run(
   plan: Plan,
   run: Run,
   goal: Goal,
+  kinds: [Kind],
   edit migration: Migration,
+  edit found: Changes,
   edit out: List<u8>,
 ) -> Size {
   var changed: Size = 0, lines = ""
   for first in run.start..run.end by lane_count {
     migration.convert(plan, run, first)
     migration.find_activity(plan)
-    found = changes.find(plan, migration)
-    changed += (changes.changed_lanes(found) & migration.before.lanes()).count_ones()
+    changed_lanes = found.find(plan, migration)
+    changed += changed_lanes.count_ones()
     match goal {
       :save(_) => migration.after.write_dumps(plan.target, first, run.count, edit out)
       :report => {
         lines.clear()
-        report.write_batch(plan, migration, found, first, edit lines)
+        report.write_batch(plan, migration, kinds, found, changed_lanes, first, edit lines)
         out.extend(lines)
       }
       :count => {}

@@ -1,5 +1,6 @@
 // Which of one model's parameters become which of another's. They're matched by name.
 
+import ./activity { Rules }
 import ./conversion { Conversion }
 import ./layout { Layout }
 
@@ -10,6 +11,8 @@ pub type Plan {
   pub readonly dropped: List<Size>,  // the parameters that only the source has
   pub readonly added: List<Size>,    // the parameters that only the target has
   pub readonly slots: List<Size?>,   // for each of the source's routes, the target's of that name
+  pub readonly source_rules: Rules,
+  pub readonly target_rules: Rules,
 }
 
 pub data Link { pair: Pair, conversion: Conversion }
@@ -52,7 +55,8 @@ pub fn Plan.new(take source: Layout, take target: Layout) -> Plan fails Conflict
   slots = source.routes.map(
     route => target.parameters[try target.positions.get("{route.name}.depth")].route
   )
-  Plan { source, target, links, dropped, added, slots }
+  (source_rules, target_rules) = (Rules.of(source), Rules.of(target))
+  Plan { source, target, links, dropped, added, slots, source_rules, target_rules }
 }
 
 pub fn Plan.is_same_model(self) -> Bool { @source.id == @target.id }

@@ -1,22 +1,30 @@
 // The report's wording.
 
-import ./changes { Change, Kind }
-import ./lanes { Lane, has_lane }
+import ./changes { Changes, Kind }
+import ./lanes { Lane, LaneSet, has_lane }
 import ./migration { Migration }
 import ./plan { Pair, Plan }
 
 // Adds a line for each preset of the batch that starts at `first`, and one below it for each
 // change.
-pub fn write_batch(plan: Plan, migration: Migration, found: [Change], first: Size, edit out: Text) {
-  changed = changes.changed_lanes(found)
+pub fn write_batch(
+  plan: Plan,
+  migration: Migration,
+  kinds: [Kind],
+  found: Changes,
+  changed: LaneSet,
+  first: Size,
+  edit out: Text,
+) {
+  numbers = List.filled_by(kinds.size, number => number).filter(number => found.lanes[number] != 0)
   for lane in 0..migration.before.size {
     out.add("{first + lane + 1} ")
     migration.before.write_name(plan.source, lane, edit out)
     out.add(if has_lane(changed, lane) { ": changed\n" } else { ": unchanged\n" })
 
     preset = Preset { plan, migration, lane }
-    for change in found {
-      if has_lane(change.lanes, lane) { preset.write_change(change.kind, edit out) }
+    for number in numbers {
+      if has_lane(found.lanes[number], lane) { preset.write_change(kinds[number], edit out) }
     }
   }
 }
