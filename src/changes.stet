@@ -1,5 +1,6 @@
 // Finds what didn't carry over in a batch. A preset with no change is called unchanged.
 
+import ./activity { Activity }
 import ./lanes { LaneSet, lanes_where }
 import ./migration { Migration }
 import ./plan { Pair, Plan }
@@ -50,6 +51,8 @@ const cause_count = 4
 // What happened in the latest batch. Its memory is reused for the next.
 pub type Changes {
   pub readonly lanes: List<LaneSet>,  // the presets that each change happened to, by its number
+  before: Activity,
+  after: Activity,
   listed: List<LaneSet>,  // where each source parameter is active, and not in a lost route
 }
 
@@ -61,14 +64,18 @@ pub fn Changes.new(plan: Plan) -> Changes {
     + cause_count * plan.source.routes.size
   Changes {
     lanes: List.filled(count, LaneSet(0)),
+    before: Activity(plan.source),
+    after: Activity(plan.target),
     listed: List.filled(plan.source.parameters.size, LaneSet(0)),
   }
 }
 
 // Returns the presets that have any change.
 pub simd fn Changes.find(edit self, plan: Plan, migration: Migration) -> LaneSet {
-  was_active = migration.activity_before.active
-  is_active = migration.activity_after.active
+  @before.update(plan.source_rules, migration.before)
+  @after.update(plan.target_rules, migration.after)
+  was_active = @before.active
+  is_active = @after.active
   first_dropped = 1 + kinds_per_link * plan.links.size
   first_added = first_dropped + plan.dropped.size
   first_lost = first_added + plan.added.size
@@ -76,7 +83,7 @@ pub simd fn Changes.find(edit self, plan: Plan, migration: Migration) -> LaneSet
   // A lost route is one change, so its parts aren't listed as well.
   @listed.copy_from(was_active)
   for index, route in plan.source.routes {
-    by_cause = lost_lanes(plan, migration, index)
+    by_cause = @lost_lanes(plan, migration, index)
     @lanes[first_lost + cause_count * index..][..cause_count].copy_from(by_cause)
     lost = by_cause[0] | by_cause[1] | by_cause[2] | by_cause[3]
     for part in [route.source, route.destination, route.depth] { @listed[part] &= ~lost }
@@ -106,12 +113,17 @@ pub simd fn Changes.find(edit self, plan: Plan, migration: Migration) -> LaneSet
 }
 
 // The lanes in which one of the source's routes is lost, for each cause in turn.
-inline fn lost_lanes(plan: Plan, migration: Migration, index: Size) -> [LaneSet; cause_count] {
-  was_live = migration.activity_before.active[plan.source.routes[index].depth]
+inline fn Changes.lost_lanes(
+  self,
+  plan: Plan,
+  migration: Migration,
+  index: Size,
+) -> [LaneSet; cause_count] {
+  was_live = @before.active[plan.source.routes[index].depth]
   slot = plan.slots[index] else return [was_live, 0, 0, 0]
 
   route = plan.target.routes[slot]
-  lost = was_live & ~migration.activity_after.active[route.depth]
+  lost = was_live & ~@after.active[route.depth]
   no_destination = plan.target.parameters[route.destination].neutral_lanes(migration.after.rows)
   no_source = plan.target.parameters[route.source].neutral_lanes(migration.after.rows)
   [

@@ -8,7 +8,7 @@ import ./bank_file { BankFile, Unreadable }
 import ./layout { Layout }
 import ./layout_parser
 import ./listing
-import ./migrator { Goal }
+import ./migrator
 import ./plan { Conflict, Plan }
 import ./report
 
@@ -75,25 +75,23 @@ fn write_results(plan: Plan, source: BankFile, file: cli.File, options: Migrate)
 
   if options.out is none and not options.quiet {
     source.verify()
-    return migrator.migrate(plan, source, :report)
+    return migrator.print_report(plan, source)
   }
 
   changed = {
-    goal: Goal = if options.out is some(out) {
+    if options.out is some(out) {
       protect_inputs(out, [file, options.from, options.to])
-      :save(out.path())
+      migrator.save(plan, source, out.path(), counts_changes: options.quiet)
     } else {
-      :count
+      migrator.count_changes(plan, source)
     }
-
-    migrator.migrate(plan, source, goal)
   } catch e {
     // That pass stops at whatever trouble a core meets first. The bank's own is the one to tell.
     source.verify()
     fail e
   }
 
-  if options.quiet { changed } else { migrator.migrate(plan, source, :report) }
+  if options.quiet { changed } else { migrator.print_report(plan, source) }
 }
 
 // A migration can lose values, so it mustn't replace what it was made from.

@@ -116,6 +116,8 @@ test "migrate says when the layouts conflict, or it can't save" with scenarios {
       == refusal(2, "the layouts differ, but both have id 2")
     expect run_command("migrate bank --from big --to small -o no/new")
       == refusal(3, "no/new: no such file or folder")
+    expect run_command("migrate bank --from big --to small -o new/")
+      == refusal(3, "new/: the path or the operation is invalid")
   })
 }
 

@@ -1,6 +1,5 @@
 // Carries out a plan on one batch of presets at a time.
 
-import ./activity { Activity }
 import ./bank { Run }
 import ./batch { Batch }
 import ./dump { PresetCount }
@@ -11,8 +10,6 @@ import ./plan { Plan }
 pub type Migration {
   pub readonly before: Batch,
   pub readonly after: Batch,
-  pub readonly activity_before: Activity,
-  pub readonly activity_after: Activity,
   pub readonly inexact: List<LaneSet>,  // for each of the plan's links
 }
 
@@ -25,13 +22,7 @@ pub fn Migration.new(plan: Plan) -> Migration {
     parameter.field.write(edit after.rows, codes_of(_ => parameter.default_code))
   }
 
-  Migration {
-    before: Batch(plan.source),
-    after,
-    activity_before: Activity(plan.source),
-    activity_after: Activity(plan.target),
-    inexact: List.filled(plan.links.size, LaneSet(0)),
-  }
+  Migration { before: Batch(plan.source), after, inexact: List.filled(plan.links.size, LaneSet(0)) }
 }
 
 // Converts the batch that starts at the preset `first`.
@@ -49,10 +40,4 @@ pub simd fn Migration.convert(edit self, plan: Plan, source: Run, first: PresetC
   for index, link in plan.links {
     @inexact[index] = link.conversion.apply(@before.rows, edit @after.rows)
   }
-}
-
-// Works out what's active in the latest batch. Only its changes depend on that, and not its dumps.
-pub fn Migration.find_activity(edit self, plan: Plan) {
-  @activity_before.update(plan.source_rules, @before)
-  @activity_after.update(plan.target_rules, @after)
 }

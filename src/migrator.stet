@@ -1,71 +1,104 @@
 // Migrates a whole bank, on all cores. Each pass over it returns how many presets changed.
 
-import ./bank { Run }
 import ./bank_file { BankFile }
 import ./batch
-import ./changes { Changes, Kind }
-import ./conveyor { Output }
-import ./lanes { lane_count }
+import ./changes { Changes }
+import ./conveyor
+import ./draft
+import ./dump
+import ./lanes { LaneSet, lane_count }
 import ./migration { Migration }
 import ./plan { Plan }
 import ./report
 
-// What a pass is for: to save the new bank, to print the report's lines, or only to count.
-pub type Goal = save(Path) | report | count
-
-pub fn migrate(plan: Plan, source: BankFile, goal: Goal) -> Size {
+// Saves the new bank. Unless `counts_changes`, it doesn't look for any, and returns 0.
+pub fn save(plan: Plan, source: BankFile, path: Path, counts_changes: Bool) -> Size {
   proved require identical(source.layout, plan.source)
 
-  output: Output = match goal {
-    :save(path) => :file(path)
-    :report => :stdout
-    :count => :nowhere
-  }
-
-  kinds = changes.possible(plan)
-  share = batch.share_of_work(max(plan.source.preset_size, plan.target.preset_size))
-  conveyor.run(
-    source.count.ceil_div(share),
-    output,
-    () => Worker { migration: Migration(plan), found: Changes(plan) },
-    (edit worker, index, edit out) => source.with_run(
-      index * share,
-      share,
-      edit worker.dumps,
-      run => {
-        migrate_run(plan, run, goal, kinds, edit worker.migration, edit worker.found, edit out)
-      },
-    ),
+  share = share_of_work(plan)
+  stride = dump.total_size(plan.target.preset_size)
+  draft.save(
+    path,
+    source.count * stride,
+    share * stride,
+    () => Worker(plan),
+    (edit worker, index, edit out) => {
+      worker.each_batch(plan, source, index * share, share, (migration, edit found, first) => {
+        migration.after.write_dumps(plan.target, first, source.count, edit out)
+        if counts_changes { found.find(plan, migration) } else { 0 }
+      })
+    },
   )
 }
 
+// Prints a line for each preset, and one below it for each change.
+pub fn print_report(plan: Plan, source: BankFile) -> Size {
+  proved require identical(source.layout, plan.source)
+
+  share = share_of_work(plan)
+  kinds = changes.possible(plan)
+  conveyor.run(
+    source.count.ceil_div(share),
+    :stdout,
+    () => Worker(plan),
+    (edit worker, index, edit out) => {
+      worker.each_batch(plan, source, index * share, share, (migration, edit found, first) => {
+        changed = found.find(plan, migration)
+        var lines = ""
+        report.write_batch(plan, migration, kinds, found, changed, first, edit lines)
+        out.extend(lines)
+        changed
+      })
+    },
+  )
+}
+
+pub fn count_changes(plan: Plan, source: BankFile) -> Size {
+  proved require identical(source.layout, plan.source)
+
+  share = share_of_work(plan)
+  conveyor.run(
+    source.count.ceil_div(share),
+    :nowhere,
+    () => Worker(plan),
+    (edit worker, index, edit _) => {
+      worker.each_batch(
+        plan,
+        source,
+        index * share,
+        share,
+        (migration, edit found, _) => found.find(plan, migration),
+      )
+    },
+  )
+}
+
+fn share_of_work(plan: Plan) -> Size {
+  batch.share_of_work(max(plan.source.preset_size, plan.target.preset_size))
+}
+
+// One core's memory, which is reused for each of its runs.
 type Worker { migration: Migration, found: Changes, dumps: List<u8> = [] }
 
-fn migrate_run(
-  plan: Plan,
-  run: Run,
-  goal: Goal,
-  kinds: [Kind],
-  edit migration: Migration,
-  edit found: Changes,
-  edit out: List<u8>,
-) -> Size {
-  var changed: Size = 0, lines = ""
-  for first in run.start..run.end by lane_count {
-    migration.convert(plan, run, first)
-    migration.find_activity(plan)
-    changed_lanes = found.find(plan, migration)
-    changed += changed_lanes.count_ones()
-    match goal {
-      :save(_) => migration.after.write_dumps(plan.target, first, run.count, edit out)
-      :report => {
-        lines.clear()
-        report.write_batch(plan, migration, kinds, found, changed_lanes, first, edit lines)
-        out.extend(lines)
-      }
-      :count => {}
-    }
-  }
+fn Worker.new(plan: Plan) -> Worker { Worker { migration: Migration(plan), found: Changes(plan) } }
 
-  changed
+// Converts a run of presets. `finish` gets each batch, with the index of its first preset, and
+// returns the lanes to count.
+fn Worker.each_batch(
+  edit self,
+  plan: Plan,
+  source: BankFile,
+  start: Size,
+  share: Size,
+  finish: fn(Migration, edit Changes, Size) -> LaneSet,
+) -> Size {
+  source.with_run(start, share, edit @dumps, run => {
+    var count: Size = 0
+    for first in run.start..run.end by lane_count {
+      @migration.convert(plan, run, first)
+      count += finish(@migration, edit @found, first).count_ones()
+    }
+
+    count
+  })
 }

@@ -15,9 +15,9 @@ fn migrate_whole(plan: Plan, bytes: [u8]) -> Whole {
   Fs.files["bank"] = bytes
   source = bank_file.open("bank", plan.source)
   printed = Stdout.out.size
-  changed = migrate(plan, source, :report)
-  expect migrate(plan, source, :save("new")) == changed
-  expect migrate(plan, source, :count) == changed
+  changed = print_report(plan, source)
+  expect save(plan, source, "new", true) == changed
+  expect count_changes(plan, source) == changed
   Whole { dumps: io.read("new"), report: Stdout.out[printed..].utf8_lossy(), changed }
 }
 

@@ -48,6 +48,16 @@ python3 "$here/make_bank.py" "$kestrel.layout" "$kestrel.presets" 20000 > long.s
 expect_exit 0 "$PROGRAM" migrate long.syx --from "$kestrel.layout" --to "$wren.layout" -o /dev/null
 cat long.syx | "$PROGRAM" migrate /dev/stdin --from "$kestrel.layout" --to "$wren.layout" | cmp - out
 
+# A save keeps the file's mode, and goes through a link.
+chmod 640 up.syx
+ln -s up.syx to-up.syx
+for name in up.syx to-up.syx; do
+  : > up.syx
+  expect_exit 0 "$PROGRAM" migrate wren.syx --from "$wren.layout" --to "$wren.layout" -o $name
+  cmp wren.syx up.syx
+  test "$(stat -c %a up.syx)" = 640
+done
+
 ln -s wren.syx link.syx
 expect_exit 2 "$PROGRAM" migrate wren.syx --from "$wren.layout" --to "$kestrel.layout" -o link.syx
 expect_text err 'would overwrite wren.syx'

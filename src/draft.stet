@@ -1,0 +1,145 @@
+// Saves a file whose pieces all have a known place, so that every core can write its own.
+//
+// The steps are those of `io.save`: write a hidden draft, sync it, rename it, and sync the folder.
+// They're spelled out here to get at the draft. Another thread then syncs it while it's being
+// written, which keeps the disk busy from the start and leaves little for the last sync.
+
+import cores
+import io
+import system { Disk, FileId, FsError, OpenFile }
+import tasks
+import ./conveyor
+
+const progressed = tasks.Notify.new()
+
+// Like `conveyor.run`, for a file of `size` bytes. Every piece but the last has `piece_size` of
+// them.
+pub fn save<W: Owned, E: Copy>(
+  path: Path,
+  size: Size,
+  piece_size: Size,
+  start: concurrent fn() -> W,
+  make: concurrent fn(edit W, Size, edit List<u8>) -> Size fails E,
+  sync_step: Size = 1 << 22,  // how much is written before it's worth a sync
+) -> Size fails E | io.Error {
+  // The library knows what to do with a link or a device, and how to word a refusal.
+  (folder, file) =
+    take begin(path) else return conveyor.run(size.ceil_div(piece_size), :file(path), start, make)
+
+  {
+    sum = fill(path, file.id(), size, piece_size, sync_step, start, make)
+    finish(folder, file) catch FsError(reason) { fail io.error(path, reason) }
+    sum
+  } catch e {
+    _ = Disk.unlink(file)
+    fail e
+  }
+}
+
+// Returns the folder and a new draft in it, if `path` is an ordinary place for a file.
+fn begin(path: Path) -> (OpenFile, OpenFile)? {
+  text = path.display()
+  if text.ends_with("/") or (text.starts_with("/dev/") and not text.starts_with("/dev/shm/")) {
+    return none
+  }
+
+  existing = io.stat_no_follow(path) catch _ { return none }
+  if existing is some(stat) and stat.kind != :file { return none }
+
+  name = try path.name()
+  :ok(folder) = take Disk.open_to_change(:path(path)) else return none
+  :ok(file) = take Disk.draft(folder, name.bytes, :writable, none) else return none
+  (folder, file)
+}
+
+fn finish(folder: OpenFile, file: OpenFile) fails FsError {
+  file.sync()
+  match Disk.publish(file, false, false) {
+    :done => {}
+    :failed(reason) => fail reason
+    :canceled => fail :canceled
+    :timed_out | :malformed => fail :other
+  }
+
+  // Not every folder can be synced.
+  folder.sync() catch :invalid | :unsupported {}
+}
+
+fn fill<W: Owned, E: Copy>(
+  path: Path,
+  file: FileId,
+  size: Size,
+  piece_size: Size,
+  sync_step: Size,
+  start: concurrent fn() -> W,
+  make: concurrent fn(edit W, Size, edit List<u8>) -> Size fails E,
+) -> Size fails E | io.Error {
+  count = size.ceil_div(piece_size)
+  writers = cores.count().clamp(1, count.clamp(1, 255))
+  syncers = Int(size > sync_step)
+
+  // Without its blocks, a write would wait for each sync. If there's no room, a write says so.
+  if syncers > 0 { _ = Disk.reserve(file, 0, size) }
+
+  with Progress = Counts { size, count, sync_step } {
+    cores.each(writers + syncers, core => {
+      if core >= writers { return sync_along(path, file) }
+
+      var worker = start(), piece = List<u8>()
+      while Progress.next_index() is some(index) {
+        if tasks.is_canceled() { fail io.error(path, :canceled) }
+
+        piece.clear()
+        tally = make(edit worker, index, edit piece)
+        at = index * piece_size
+        if piece.size != min(piece_size, size - at) { panic("each piece fills its place") }
+        if Disk.write_at(file, at, piece) is :failed(reason) { fail io.error(path, reason) }
+        Progress.add(piece.size, tally)
+      }
+    })
+
+    Progress.total()
+  }
+}
+
+fn sync_along(path: Path, file: FileId) fails io.Error {
+  while progressed.wait_for_item(() => Progress.next_sync()) is :ok(true) {
+    if Disk.sync(file, false) is :failed(reason) { fail io.error(path, reason) }
+  }
+}
+
+locked port Progress = Counts { next_index, add, next_sync, total }
+
+type Counts {
+  size: Size,
+  count: Size,
+  sync_step: Size,
+  started: Size = 0,
+  written: Size = 0,
+  synced: Size = 0,
+  sum: Size = 0,
+}
+
+fn Counts.next_index(edit self) -> Size? {
+  if @started == @count { return none }
+
+  @started += 1
+  @started - 1
+}
+
+fn Counts.add(edit self, bytes: Size, tally: Size) {
+  @written += bytes
+  @sum += tally
+  if @written == @size or @written - @synced >= @sync_step { progressed.wake_all() }
+}
+
+// Returns true if it's time for a sync, false if everything is written, and none to wait.
+fn Counts.next_sync(edit self) -> Bool? {
+  if @written == @size { return false }
+  if @written - @synced < @sync_step { return none }
+
+  @synced = @written
+  true
+}
+
+fn Counts.total(self) -> Size { @sum }
