@@ -1,9 +1,8 @@
 // Works out which parameters have an effect on each preset's sound.
 
-import masks
 import ./batch { Batch }
 import ./field { Field, Pattern }
-import ./lanes { LaneSet, all_lanes }
+import ./lanes { LaneSet, all_lanes, each_lane }
 import ./layout { Layout, Route }
 import ./lookup { Lookup }
 
@@ -101,12 +100,9 @@ pub simd fn Activity.update(edit self, rules: Rules, presets: Batch) {
 
     // A route moves its destination off its neutral value, and so makes it active.
     codes = route.destination.read_narrow(presets.rows)
-    var waking = live & route.waking_codes.has(codes)
-    while waking != 0 {
-      lane = masks.first_set_bit(waking)
+    each_lane(live & route.waking_codes.has(codes), lane => {
       moved = route.woken[codes[lane]]
       @active[moved] |= @enabled[moved] & (u64(1) << lane)
-      waking = masks.clear_first_set_bit(waking)
-    }
+    })
   }
 }

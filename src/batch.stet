@@ -1,7 +1,7 @@
 // Up to 64 presets of one model, unpacked and side by side.
 
 import ./dump { PresetCount, PresetSize }
-import ./lanes { Lane, LaneSet, Row, first_lanes, lane_count }
+import ./lanes { LaneSet, Row, first_lanes, lane_count }
 import ./layout { Layout }
 import ./septets
 
@@ -61,22 +61,4 @@ pub fn Batch.write_dumps(
     // allow(slow-guard): the packer isn't proved, so each payload's top bits are checked here.
     dump.seal(edit out[start + lane * stride..][..stride], layout.header(first + lane, count))
   }
-}
-
-// Adds a preset's name in quotes, with any byte that could upset a terminal written as \xNN.
-pub fn Batch.write_name(self, layout: Layout, lane: Lane, edit out: Text) {
-  name = @rows[layout.name.at..][..layout.name.length]
-  length = if name.find_last_where(row => row[lane] != ' ') is some(last) { last + 1 } else { 0 }
-
-  out.push('"')
-  for row in name[..length] {
-    byte = row[lane]
-    if ' ' <= byte <= '~' and byte != '"' and byte != '\\' {
-      out.push(byte)
-    } else {
-      out.add("\\x{Int(byte).hex(2)}")
-    }
-  }
-
-  out.push('"')
 }

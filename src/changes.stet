@@ -1,7 +1,7 @@
 // Finds what didn't carry over in a batch. A preset with no change is called unchanged.
 
 import ./activity { Activity }
-import ./lanes { LaneSet, lanes_where }
+import ./lanes { LaneSet, each_lane, lane_count, lanes_where }
 import ./migration { Migration }
 import ./plan { Pair, Plan }
 
@@ -50,7 +50,7 @@ const cause_count = 4
 
 // What happened in the latest batch. Its memory is reused for the next.
 pub type Changes {
-  pub readonly lanes: List<LaneSet>,  // the presets that each change happened to, by its number
+  lanes: List<LaneSet>,  // the presets that each change happened to, by its number
   before: Activity,
   after: Activity,
   listed: List<LaneSet>,  // where each source parameter is active, and not in a lost route
@@ -63,7 +63,7 @@ pub fn Changes.new(plan: Plan) -> Changes {
     + plan.added.size
     + cause_count * plan.source.routes.size
   Changes {
-    lanes: List.filled(count, LaneSet(0)),
+    lanes: List.filled(count.round_up(lane_count), LaneSet(0)),
     before: Activity(plan.source),
     after: Activity(plan.target),
     listed: List.filled(plan.source.parameters.size, LaneSet(0)),
@@ -110,6 +110,21 @@ pub simd fn Changes.find(edit self, plan: Plan, migration: Migration) -> LaneSet
   }
 
   changed
+}
+
+// Passes `visit` the number and the lanes of each change that happened, in order.
+pub inline fn Changes.each(self, visit: fn(Size, LaneSet)) {
+  // A test of each would often be mispredicted, so a mask picks them out, 64 at a time.
+  for start in 0..@lanes.size by lane_count {
+    block = @lanes[start..][..lane_count]
+    each_lane(nonzero(block), i => visit(start + i, block[i]))
+  }
+}
+
+simd fn nonzero(sets: [LaneSet]) -> u64 {
+  require sets.size == lane_count
+
+  lanes_where(i => sets[i] != 0)
 }
 
 // The lanes in which one of the source's routes is lost, for each cause in turn.

@@ -38,3 +38,11 @@ pub fn first_lanes(count: Size) -> LaneSet {
 }
 
 pub fn has_lane(set: LaneSet, lane: Lane) -> Bool { (set >> lane) & 1 == 1 }
+
+pub inline fn each_lane(set: LaneSet, visit: fn(Lane)) {
+  var left = set
+  while left != 0 {
+    visit(masks.first_set_bit(left))
+    left = masks.clear_first_set_bit(left)
+  }
+}

@@ -5,6 +5,8 @@ import ./bank_file { BankFile }
 import ./batch { Batch }
 import ./conveyor
 import ./lanes { lane_count }
+import ./lines { Column, Line, Presets }
+import ./sheets { Sheets }
 
 // About how many lines to give a core at a time.
 const lines_per_share = 1 << 14
@@ -17,6 +19,9 @@ pub fn print(source: BankFile) {
     batch.share_of_work(source.layout.preset_size),
   )
 
+  lines = source.layout.parameters.map(
+    parameter => Line.of_one("  {parameter.name} ", Column.of(parameter, :source))
+  )
   _ = conveyor.run(
     source.count.ceil_div(share),
     :stdout,
@@ -26,30 +31,30 @@ pub fn print(source: BankFile) {
         index * share,
         share,
         edit worker.dumps,
-        run => write_run(run, edit worker.presets, edit out),
+        run => write_run(run, lines, edit worker.presets, edit worker.sheets, edit out),
       )
       0
     },
   )
 }
 
-type Worker { presets: Batch, dumps: List<u8> = [] }
+type Worker { presets: Batch, sheets: Sheets = Sheets(), dumps: List<u8> = [] }
 
-fn write_run(run: Run, edit presets: Batch, edit out: List<u8>) {
-  var lines = ""
+fn write_run(
+  run: Run,
+  lines: [Line],
+  edit presets: Batch,
+  edit sheets: Sheets,
+  edit out: List<u8>,
+) {
   for first in run.start..run.end by lane_count {
     run.load(first, edit presets)
-    for lane in 0..presets.size {
-      lines.clear()
-      lines.add("{first + lane + 1} ")
-      presets.write_name(run.layout, lane, edit lines)
-      for parameter in run.layout.parameters {
-        lines.add("\n  {parameter.name} ")
-        parameter.write_value(parameter.field.read_lane(presets.rows, lane), edit lines)
-      }
-
-      lines.push('\n')
-      out.extend(lines)
+    sheets.add_headings(presets, run.layout.name, first)
+    sheets.add_words(presets.lanes(), "\n")
+    for line in lines {
+      line.add_to(edit sheets, presets.lanes(), Presets { source: presets.rows, target: [] })
     }
+
+    sheets.move_to(edit out)
   }
 }

@@ -9,7 +9,8 @@ import ./dump
 import ./lanes { LaneSet, lane_count }
 import ./migration { Migration }
 import ./plan { Plan }
-import ./report
+import ./report { Wording }
+import ./sheets { Sheets }
 
 // Saves the new bank. Unless `counts_changes`, it doesn't look for any, and returns 0.
 pub fn save(plan: Plan, source: BankFile, path: Path, counts_changes: Bool) -> Size {
@@ -36,17 +37,16 @@ pub fn print_report(plan: Plan, source: BankFile) -> Size {
   proved require identical(source.layout, plan.source)
 
   share = share_of_work(plan)
-  kinds = changes.possible(plan)
+  wording = Wording(plan)
   conveyor.run(
     source.count.ceil_div(share),
     :stdout,
-    () => Worker(plan),
-    (edit worker, index, edit out) => {
-      worker.each_batch(plan, source, index * share, share, (migration, edit found, first) => {
+    () => (Worker(plan), Sheets()),
+    (edit state, index, edit out) => {
+      state.0.each_batch(plan, source, index * share, share, (migration, edit found, first) => {
         changed = found.find(plan, migration)
-        var lines = ""
-        report.write_batch(plan, migration, kinds, found, changed, first, edit lines)
-        out.extend(lines)
+        wording.write_batch(migration, found, changed, first, edit state.1)
+        state.1.move_to(edit out)
         changed
       })
     },

@@ -55,6 +55,26 @@ test "one model's neutral value becomes the other's" {
   expect changes_of(sixteen, twelve, [12]) == "deactivated bits 12 -> 12"
 }
 
+test "names of any length are reported whole" {
+  (name, option) = ("n".repeat(each(1, 32, 33, 200)), "o".repeat(each(32, 33, 300)))
+  from = "choice {name} 0:8 [a {option}=255] default a"
+  expect changes_of(from, "choice {name} 0:1 [a] default a", [255])
+    == "substituted {name} {option} -> a"
+  expect changes_of(from, "", [255]) == "dropped {name} {option}"
+}
+
+test "so are numbers of any size" {
+  low = each(-2_147_483_647, -32_769, -32_768, 65_534, 65_535, 2_147_483_646)
+  from = "number n 0:1 {low}..{low + 1} bias {-low} default {low}"
+  expect changes_of(from, "", [0]) == "dropped n {low}"
+  expect changes_of(from, "number n 0:1 0..0 default 0", [1]) == "clipped n {low + 1} -> 0"
+}
+
+test "a name that needs escapes is cut before them" {
+  expect changes_of("name at 0 length 4", "name at 1 length 3", [0x7f, ' ', '"', 'x'])
+    == `renamed "\x7f \x22"`
+}
+
 const with_pulse = """
   choice osc 0:1 [off on] default on
   choice wave 1:2 [saw pulse pwm] default saw when osc is [on]

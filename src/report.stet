@@ -1,88 +1,75 @@
 // The report's wording.
 
 import ./changes { Changes, Kind }
-import ./lanes { Lane, LaneSet, has_lane }
+import ./lanes { LaneSet }
+import ./lines { Column, Line, Presets }
 import ./migration { Migration }
 import ./plan { Pair, Plan }
+import ./sheets { Sheets }
 
-// Adds a line for each preset of the batch that starts at `first`, and one below it for each
+// The line for each change that a plan could make, by its number. A renaming has none.
+pub type Wording { plan: read Plan, lines: List<Line?> }
+
+pub fn Wording.new(plan: read Plan) -> Wording {
+  source = plan.source.parameters.map(parameter => Column.of(parameter, :source))
+  target = plan.target.parameters.map(parameter => Column.of(parameter, :target))
+  Wording { plan, lines: changes.possible(plan).map(kind => line_for(kind, plan, source, target)) }
+}
+
+fn line_for(kind: Kind, plan: Plan, source: [Column], target: [Column]) -> Line? {
+  match kind {
+    :renamed => none
+    :clipped(pair) => both_values("clipped    ", pair, source, target)
+    :substituted(pair) => both_values("substituted", pair, source, target)
+    :deactivated(pair) => both_values("deactivated", pair, source, target)
+    :activated(pair) => both_values("activated  ", pair, source, target)
+    :dropped(index) => Line.of_one("  dropped      {source[index].name()} ", source[index])
+    :added(index) => Line.of_one("  added        {target[index].name()} ", target[index])
+    :lost_route(index, cause) => {
+      route = plan.source.routes[index]
+      Line.of_two(
+        "  lost route   {route.name} from ",
+        source[route.source],
+        source[route.destination],
+        joint: " to ",
+        ending: ": {cause.message}\n",
+      )
+    }
+  }
+}
+
+fn both_values(verb: Str, pair: Pair, source: [Column], target: [Column]) -> Line {
+  Line.of_two("  {verb}  {source[pair.source].name()} ", source[pair.source], target[pair.target])
+}
+
+// Writes a line for each preset of the batch that starts at `first`, and one below it for each
 // change.
-pub fn write_batch(
-  plan: Plan,
+pub fn Wording.write_batch(
+  self,
   migration: Migration,
-  kinds: [Kind],
   found: Changes,
   changed: LaneSet,
   first: Size,
-  edit out: Text,
+  edit sheets: Sheets,
 ) {
-  numbers = List.filled_by(kinds.size, number => number).filter(number => found.lanes[number] != 0)
-  for lane in 0..migration.before.size {
-    out.add("{first + lane + 1} ")
-    migration.before.write_name(plan.source, lane, edit out)
-    out.add(if has_lane(changed, lane) { ": changed\n" } else { ": unchanged\n" })
+  sheets.add_headings(migration.before, @plan.source.name, first)
+  sheets.add_words(changed, ": changed\n")
+  sheets.add_words(migration.before.lanes() & ~changed, ": unchanged\n")
 
-    preset = Preset { plan, migration, lane }
-    for number in numbers {
-      if has_lane(found.lanes[number], lane) { preset.write_change(kinds[number], edit out) }
+  presets = Presets { source: migration.before.rows, target: migration.after.rows }
+  found.each((number, lanes) => {
+    if @lines[number] is some(line) {
+      line.add_to(edit sheets, lanes, presets)
+    } else {
+      sheets.add_words(lanes, "  renamed      ")
+      sheets.add_names(lanes, migration.after, @plan.target.name)
+      sheets.add_words(lanes, "\n")
     }
-  }
+  })
 }
 
 pub fn summary(plan: Plan, count: Size, changed: Size) -> Text {
   presets = count.with_noun("preset", "presets")
   verdicts = "{(count - changed).with_commas()} unchanged, {changed.with_commas()} changed"
   "{presets} from {plan.source.model} to {plan.target.model}: {verdicts}\n"
-}
-
-// One preset, before and after.
-type Preset { plan: read Plan, migration: read Migration, lane: Lane }
-
-fn Preset.write_change(self, kind: Kind, edit out: Text) {
-  match kind {
-    :renamed => {
-      out.add("  renamed      ")
-      @migration.after.write_name(@plan.target, @lane, edit out)
-    }
-    :clipped(pair) => @write_both("  clipped      ", pair, edit out)
-    :substituted(pair) => @write_both("  substituted  ", pair, edit out)
-    :deactivated(pair) => @write_both("  deactivated  ", pair, edit out)
-    :activated(pair) => @write_both("  activated    ", pair, edit out)
-    :dropped(index) => @write_old("  dropped      ", index, edit out)
-    :added(index) => {
-      out.add("  added        {@plan.target.parameters[index].name} ")
-      @write_new_value(index, edit out)
-    }
-    :lost_route(index, cause) => {
-      route = @plan.source.routes[index]
-      out.add("  lost route   {route.name} from ")
-      @write_old_value(route.source, edit out)
-      out.add(" to ")
-      @write_old_value(route.destination, edit out)
-      out.add(": {cause.message}")
-    }
-  }
-
-  out.push('\n')
-}
-
-fn Preset.write_old(self, label: Str, index: Size, edit out: Text) {
-  out.add("{label}{@plan.source.parameters[index].name} ")
-  @write_old_value(index, edit out)
-}
-
-fn Preset.write_both(self, label: Str, pair: Pair, edit out: Text) {
-  @write_old(label, pair.source, edit out)
-  out.add(" -> ")
-  @write_new_value(pair.target, edit out)
-}
-
-fn Preset.write_old_value(self, index: Size, edit out: Text) {
-  parameter = @plan.source.parameters[index]
-  parameter.write_value(parameter.field.read_lane(@migration.before.rows, @lane), edit out)
-}
-
-fn Preset.write_new_value(self, index: Size, edit out: Text) {
-  parameter = @plan.target.parameters[index]
-  parameter.write_value(parameter.field.read_lane(@migration.after.rows, @lane), edit out)
 }
