@@ -5,14 +5,24 @@ import ./dump { Header, PresetCount, PresetSize }
 import ./lanes { LaneSet, first_lanes, lane_count }
 import ./layout { Layout }
 
-// The dumps from `start` up to `end` in a bank of `count`, which `bytes` begins with. Only
-// `verify_frames` makes one, and `load` checks its values, so no other code sees a damaged dump.
-pub check Run {
-  pub layout: read Layout,
+// The dumps from `start` up to `end` in a bank of `count`, which `bytes` should begin with. Only
+// `load` gets at them, and it checks each one, so no other code sees a damaged dump.
+pub type Run {
+  pub readonly layout: read Layout,
   bytes: [u8],
-  pub start: PresetCount,
-  pub end: PresetCount,
-  pub count: PresetCount,
+  pub readonly start: PresetCount,
+  pub readonly end: PresetCount,
+  pub readonly count: PresetCount,
+}
+
+pub fn Run.new(
+  layout: read Layout,
+  bytes: [u8],
+  start: PresetCount,
+  end: PresetCount,
+  count: PresetCount,
+) -> Run {
+  Run { layout, bytes, start, end, count }
 }
 
 pub type BadBank = empty | other_model(Header) | damaged(index: Size, Flaw) | trailing_bytes(Size)
@@ -39,13 +49,6 @@ fn Flaw.message(self) -> Text {
   }
 }
 
-// Whether an intact dump with this header is at this position among the dumps in `bytes`.
-pub spec fn has_dump(bytes: [u8], position: Int, header: Header) -> Bool {
-  size = dump.total_size(header.preset_size)
-  at = position * size
-  0 <= at and at + size <= bytes.size and dump.is_intact(bytes[at..][..size], header)
-}
-
 // How many presets there are in the bank that starts with these bytes, by its first dump.
 pub fn count_of(layout: Layout, bytes: [u8]) -> PresetCount fails BadBank {
   if bytes.is_empty() { fail :empty }
@@ -70,32 +73,8 @@ pub fn share_to_verify(preset_size: PresetSize) -> Size {
   ((1 << 18) / dump.total_size(preset_size)).round_up(32)
 }
 
-pub fn verify_frames(
-  layout: read Layout,
-  bytes: [u8],
-  start: PresetCount,
-  end: PresetCount,
-  count: PresetCount,
-) -> Run fails BadBank {
-  tested claim succeeds
-    == (every index in start..end { has_dump(bytes, index - start, layout.header(index, count)) })
-  tested claim if succeeds {
-    result.bytes == bytes
-      and identical(result.layout, layout)
-      and result.start == start
-      and result.end == end
-      and result.count == count
-  }
-
-  for index in start..end {
-    verify_frame(bytes, index - start, layout.header(index, count))
-  }
-
-  Run { layout, bytes, start, end, count }
-}
-
 fn verify_frame(bytes: [u8], position: PresetCount, expected: Header) fails BadBank {
-  tested claim succeeds == has_dump(bytes, position, expected)
+  tested claim succeeds == dump.has_dump(bytes, position, expected)
 
   index = expected.index
   at = position * dump.total_size(expected.preset_size)
@@ -105,24 +84,30 @@ fn verify_frame(bytes: [u8], position: PresetCount, expected: Header) fails BadB
   if header != expected { fail :damaged(index, :misplaced) }
 }
 
-// Unpacks the presets from `first` on, as many as a batch holds, and checks their values.
+// Unpacks and checks the presets from `first` on, as many as a batch holds.
 pub fn Run.load(self, first: PresetCount, edit presets: Batch) fails BadBank {
-  at = (first - @start) * dump.total_size(@layout.preset_size)
-  presets.load(@layout, @bytes[at..], min(@end - first, lane_count))
-  verify_codes(@layout, presets, first)
+  dumps = @bytes[(first - @start) * dump.total_size(@layout.preset_size)..]
+  is_intact = presets.load(dumps, @layout.header(first, @count), min(@end - first, lane_count))
+  invalid = invalid_lanes(@layout, presets)
+  if is_intact and invalid == 0 { return }
+
+  // The vector code only says that something is wrong. The plain code says what.
+  for index in @start..@end {
+    verify_frame(@bytes, index - @start, @layout.header(index, @count))
+  }
+
+  fail invalid_code(@layout, presets, first, invalid)
 }
 
-pub fn Run.verify_values(self) fails BadBank {
+pub fn Run.verify(self) fails BadBank {
   var presets = Batch(@layout)
   for first in @start..@end by lane_count { @load(first, edit presets) }
 }
 
-simd fn verify_codes(layout: Layout, presets: Batch, first: PresetCount) fails BadBank {
+simd fn invalid_lanes(layout: Layout, presets: Batch) -> LaneSet {
   var invalid: LaneSet = 0
   for parameter in layout.parameters { invalid |= parameter.invalid_lanes(presets.rows) }
-
-  invalid &= presets.lanes()
-  if invalid != 0 { fail invalid_code(layout, presets, first, invalid) }
+  invalid & presets.lanes()
 }
 
 // Names the first parameter that's wrong in any of the first 32 presets, or else in the others.

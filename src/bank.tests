@@ -125,3 +125,9 @@ test "of several wrong values, the one that's named is in the first 32 presets t
   presets[31] = [0, 1]
   expect verdict(plain.bank(3, presets)).starts_with("dump 32, at byte 620: wave ")
 }
+
+test "a top bit is damage, even under a good checksum" {
+  second = plain.framed([0x7d, 3, 2, 0, 1, 0, 0, 2, 0, 0, each(0, 0x80), 0, 0x80])
+  expect verdict(bank_of(2)[..dump_size] + second)
+    == "dump 2, at byte 20: a byte inside it has its top bit set"
+}

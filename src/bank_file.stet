@@ -6,7 +6,6 @@ import ./bank { BadBank, Run }
 import ./batch
 import ./dump { PresetCount }
 import ./layout { Layout }
-import ./septets
 
 // A file that's no longer than this is read whole.
 const short_file_size = 1 << 16
@@ -46,23 +45,22 @@ pub fn BankFile.verify(self) {
 fn BankFile.verify_share(self, start: PresetCount, share: Size) {
   // A damaged dump may say that it's of any size.
   var buffer = List<u8>()
-  @with_run(start, share, edit buffer, run => run.verify_values(), margin: dump.max_total_size)
+  @with_run(start, share, edit buffer, run => run.verify(), margin: dump.max_total_size)
 }
 
-// Reads `share` dumps from `start` on, or as many as are left, and checks their frames. It reads
-// `margin` bytes more, which saves the unpacker a copy.
+// Reads `share` dumps from `start` on, or as many as are left, and `margin` bytes after them.
 pub fn BankFile.with_run<T: Owned>(
   self,
   start: PresetCount,
   share: Size,
   edit buffer: List<u8>,
   work: fn(Run) -> T fails BadBank,
-  margin: Size = septets.overhang,
+  margin: Size = 0,
 ) -> T {
   end = min(start + share, @count)
   stride = dump.total_size(@layout.preset_size)
   @contents.read(start * stride, (end - start) * stride + margin, edit buffer)
-  work(bank.verify_frames(@layout, buffer, start, end, @count))
+  work(Run(@layout, buffer, start, end, @count))
 }
 
 fn Contents.of(path: Path) -> Contents {

@@ -1,13 +1,16 @@
 // Up to 64 presets of one model, unpacked and side by side.
 
-import ./dump { PresetCount, PresetSize }
-import ./lanes { LaneSet, Row, first_lanes, lane_count }
+import ./dump { Header, PresetSize }
+import ./frames
+import ./lanes { LaneSet, Row, first_lanes, lane_count, zero_row }
 import ./layout { Layout }
 import ./septets
+import ./tiles
 
 pub data Batch {
   size: Int where 0 <= it <= lane_count,  // Any lanes after these hold nothing of use.
   rows: List<Row>,
+  packed: List<Row>,  // their dumps, on the way in or out
 }
 
 // How many presets to give a core at a time: whole batches, with about 256 KB of dumps.
@@ -16,49 +19,41 @@ pub fn share_of_work(preset_size: PresetSize) -> Size {
 }
 
 pub fn Batch.new(layout: Layout) -> Batch {
-  Batch { size: 0, rows: septets.blank_rows(layout.preset_size) }
+  Batch {
+    size: 0,
+    rows: septets.blank_rows(layout.preset_size),
+    packed: List.filled(dump.total_size(layout.preset_size), zero_row),
+  }
 }
 
 pub fn Batch.lanes(self) -> LaneSet { first_lanes(@size) }
 
-// Unpacks the first `count` of these dumps.
-pub fn Batch.load(edit self, layout: Layout, dumps: [u8], count: Size) {
-  stride = dump.total_size(layout.preset_size)
+// Unpacks the first `count` of these dumps, and returns whether they're all intact. `first` is the
+// header that the first should have.
+pub fn Batch.load(edit self, dumps: [u8], first: Header, count: Size) -> Bool {
+  require count <= lane_count, first.index + count <= first.count
+  require @packed.size == dump.total_size(first.preset_size)
+
+  tested claim result == (every lane in 0..count {
+    dump.has_dump(dumps, lane, Header { ..first, index: first.index + lane })
+  })
+
   @size = count
-  septets.unpack(dumps[dump.header_size..], stride, edit @rows)
+  tiles.gather(dumps, edit @packed)
+  septets.unpack(@packed[dump.header_size..], edit @rows)
+  (@lanes() & ~frames.intact_lanes(@packed, first)) == 0
 }
 
-// Adds a dump for each preset, numbered from `first` in a bank of `count`.
-pub fn Batch.write_dumps(
-  self,
-  layout: Layout,
-  first: PresetCount,
-  count: PresetCount,
-  edit out: List<u8>,
-) {
-  require first + @size <= count
+// Fills `out` with a dump for each preset. `first` is the first one's header.
+pub fn Batch.write_dumps(edit self, first: Header, edit out: [u8]) {
+  require first.index + @size <= first.count
+  require @packed.size == dump.total_size(first.preset_size), out.size == @size * @packed.size
 
-  spec size = dump.total_size(layout.preset_size)
-  tested claim out.size == (old out).size + @size * size
   tested claim every lane in 0..@size {
-    dump.is_intact(out[(old out).size + lane * size..][..size], layout.header(first + lane, count))
+    dump.has_dump(out, lane, Header { ..first, index: first.index + lane })
   }
 
-  stride = dump.total_size(layout.preset_size)
-  start = out.size
-
-  // A payload's overhang only reaches its trailer and the next header, which are written later.
-  prove septets.overhang <= dump.trailer_size + dump.header_size
-  out.grow_by(lane_count * stride + septets.overhang, 0)
-  septets.pack(@rows, stride, edit out[start + dump.header_size..])
-  out.truncate(start + @size * stride)
-
-  for lane in 0..@size {
-    invariant every done in 0..lane {
-      dump.is_intact(out[start + done * stride..][..stride], layout.header(first + done, count))
-    }
-
-    // allow(slow-guard): the packer isn't proved, so each payload's top bits are checked here.
-    dump.seal(edit out[start + lane * stride..][..stride], layout.header(first + lane, count))
-  }
+  septets.pack(@rows, edit @packed[dump.header_size..])
+  frames.seal(edit @packed, first)
+  tiles.scatter(@packed, edit out)
 }

@@ -13,18 +13,26 @@ import ./conveyor
 const progressed = tasks.Notify.new()
 
 // Like `conveyor.run`, for a file of `size` bytes. Every piece but the last has `piece_size` of
-// them.
+// them, and `make` has to set them all.
 pub fn save<W: Owned, E: Copy>(
   path: Path,
   size: Size,
   piece_size: Size,
   start: concurrent fn() -> W,
-  make: concurrent fn(edit W, Size, edit List<u8>) -> Size fails E,
+  make: concurrent fn(edit W, Size, edit [u8]) -> Size fails E,
   sync_step: Size = 1 << 22,  // how much is written before it's worth a sync
 ) -> Size fails E | io.Error {
   // The library knows what to do with a link or a device, and how to word a refusal.
-  (folder, file) =
-    take begin(path) else return conveyor.run(size.ceil_div(piece_size), :file(path), start, make)
+  (folder, file) = take begin(path)
+    else return conveyor.run(
+      size.ceil_div(piece_size),
+      :file(path),
+      start,
+      (edit worker, index, edit piece) => {
+        piece.grow_to(min(piece_size, size - index * piece_size), 0)
+        make(edit worker, index, edit piece)
+      },
+    )
 
   {
     sum = fill(path, file.id(), size, piece_size, sync_step, start, make)
@@ -72,7 +80,7 @@ fn fill<W: Owned, E: Copy>(
   piece_size: Size,
   sync_step: Size,
   start: concurrent fn() -> W,
-  make: concurrent fn(edit W, Size, edit List<u8>) -> Size fails E,
+  make: concurrent fn(edit W, Size, edit [u8]) -> Size fails E,
 ) -> Size fails E | io.Error {
   count = size.ceil_div(piece_size)
   writers = cores.count().clamp(1, count.clamp(1, 255))
@@ -85,14 +93,13 @@ fn fill<W: Owned, E: Copy>(
     cores.each(writers + syncers, core => {
       if core >= writers { return sync_along(path, file) }
 
-      var worker = start(), piece = List<u8>()
+      var worker = start(), piece = List.filled(min(piece_size, size), u8(0))
       while Progress.next_index() is some(index) {
         if tasks.is_canceled() { fail io.error(path, :canceled) }
 
-        piece.clear()
-        tally = make(edit worker, index, edit piece)
         at = index * piece_size
-        if piece.size != min(piece_size, size - at) { panic("each piece fills its place") }
+        piece.truncate(size - at)
+        tally = make(edit worker, index, edit piece)
         if Disk.write_at(file, at, piece) is :failed(reason) { fail io.error(path, reason) }
         Progress.add(piece.size, tally)
       }

@@ -17,7 +17,7 @@ fn save_contents(jam: Size?) -> Size {
     (edit _, index, edit out) => {
       _ = tasks.sleep(Duration.from_ms(index * 7 % 5))
       if jam == index { fail Jam { index } }
-      out.extend(contents[2 * index..].first_items(2))
+      out.copy_from(contents[2 * index..].first_items(2))
       index
     },
     sync_step: 5,

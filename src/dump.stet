@@ -14,9 +14,9 @@ must not panic
 
 import crc
 
-const start_mark: u8 = 0xf0
-const maker_id: u8 = 0x7d
-const end_mark: u8 = 0xf7
+pub const start_mark: u8 = 0xf0
+pub const maker_id: u8 = 0x7d
+pub const end_mark: u8 = 0xf7
 
 pub const header_size = 11
 pub const trailer_size = 6
@@ -58,6 +58,13 @@ pub spec fn is_intact(bytes: [u8], header: Header) -> Bool {
     and bytes[end - 5] + 128 * (
       bytes[end - 4] + 128 * (bytes[end - 3] + 128 * (bytes[end - 2] + 128 * bytes[end - 1]))
     ) == crc.crc32c(0, bytes[1..end - 5])
+}
+
+// Whether an intact dump with this header is at this position among the dumps in `bytes`.
+pub spec fn has_dump(bytes: [u8], position: Int, header: Header) -> Bool {
+  size = total_size(header.preset_size)
+  at = position * size
+  0 <= at and at + size <= bytes.size and is_intact(bytes[at..][..size], header)
 }
 
 // Checks the dump that `bytes` starts with, and returns its header.

@@ -2,7 +2,7 @@
 
 import ./bank { Run }
 import ./batch { Batch }
-import ./dump { PresetCount }
+import ./dump { Header, PresetCount }
 import ./lanes { LaneSet, codes_of, row_of }
 import ./plan { Plan }
 
@@ -40,4 +40,9 @@ pub simd fn Migration.convert(edit self, plan: Plan, source: Run, first: PresetC
   for index, link in plan.links {
     @inexact[index] = link.conversion.apply(@before.rows, edit @after.rows)
   }
+}
+
+// Fills `out` with the latest batch's new dumps. `first` is the first one's header.
+pub fn Migration.write_dumps(edit self, first: Header, edit out: [u8]) {
+  @after.write_dumps(first, edit out)
 }

@@ -7,11 +7,13 @@ import ./plain
 fn migrated(from: Str, to: Str, bytes: [u8]) -> List<u8> {
   plan = Plan(parse(from), parse(to))
   count = bank.count_of(plan.source, bytes)
-  source = bank.verify_frames(plan.source, bytes, 0, count, count)
+  source = bank.Run(plan.source, bytes, 0, count, count)
   var migration = Migration(plan), out = List<u8>()
   for first in 0..source.count by lane_count {
     migration.convert(plan, source, first)
-    migration.after.write_dumps(plan.target, first, source.count, edit out)
+    at = out.size
+    out.grow_by(migration.after.size * dump.total_size(plan.target.preset_size), 0xff)
+    migration.write_dumps(plan.target.header(first, count), edit out[at..])
   }
 
   out

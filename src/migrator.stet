@@ -24,8 +24,9 @@ pub fn save(plan: Plan, source: BankFile, path: Path, counts_changes: Bool) -> S
     share * stride,
     () => Worker(plan),
     (edit worker, index, edit out) => {
-      worker.each_batch(plan, source, index * share, share, (migration, edit found, first) => {
-        migration.after.write_dumps(plan.target, first, source.count, edit out)
+      worker.each_batch(plan, source, index * share, share, (edit migration, edit found, first) => {
+        edit dumps = out[(first - index * share) * stride..][..migration.after.size * stride]
+        migration.write_dumps(plan.target.header(first, source.count), edit dumps)
         if counts_changes { found.find(plan, migration) } else { 0 }
       })
     },
@@ -43,12 +44,18 @@ pub fn print_report(plan: Plan, source: BankFile) -> Size {
     :stdout,
     () => (Worker(plan), Sheets()),
     (edit state, index, edit out) => {
-      state.0.each_batch(plan, source, index * share, share, (migration, edit found, first) => {
-        changed = found.find(plan, migration)
-        wording.write_batch(migration, found, changed, first, edit state.1)
-        state.1.move_to(edit out)
-        changed
-      })
+      state.0.each_batch(
+        plan,
+        source,
+        index * share,
+        share,
+        (edit migration, edit found, first) => {
+          changed = found.find(plan, migration)
+          wording.write_batch(migration, found, changed, first, edit state.1)
+          state.1.move_to(edit out)
+          changed
+        },
+      )
     },
   )
 }
@@ -67,7 +74,7 @@ pub fn count_changes(plan: Plan, source: BankFile) -> Size {
         source,
         index * share,
         share,
-        (migration, edit found, _) => found.find(plan, migration),
+        (edit migration, edit found, _) => found.find(plan, migration),
       )
     },
   )
@@ -90,13 +97,13 @@ fn Worker.each_batch(
   source: BankFile,
   start: Size,
   share: Size,
-  finish: fn(Migration, edit Changes, Size) -> LaneSet,
+  finish: fn(edit Migration, edit Changes, Size) -> LaneSet,
 ) -> Size {
   source.with_run(start, share, edit @dumps, run => {
     var count: Size = 0
     for first in run.start..run.end by lane_count {
       @migration.convert(plan, run, first)
-      count += finish(@migration, edit @found, first).count_ones()
+      count += finish(edit @migration, edit @found, first).count_ones()
     }
 
     count
