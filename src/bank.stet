@@ -2,7 +2,7 @@
 
 import ./batch { Batch }
 import ./dump { Header, PresetCount, PresetSize }
-import ./lanes { LaneSet, first_lanes, lane_count }
+import ./lanes { LaneSet, first_lanes, has_lane, lane_count }
 import ./layout { Layout }
 
 // The dumps from `start` up to `end` in a bank of `count`, which `bytes` should begin with. Only
@@ -88,7 +88,7 @@ fn verify_frame(bytes: [u8], position: PresetCount, expected: Header) fails BadB
 pub fn Run.load(self, first: PresetCount, edit presets: Batch) fails BadBank {
   dumps = @bytes[(first - @start) * dump.total_size(@layout.preset_size)..]
   is_intact = presets.load(dumps, @layout.header(first, @count), min(@end - first, lane_count))
-  invalid = invalid_lanes(@layout, presets)
+  invalid = @layout.limits.broken_lanes(presets.rows) & presets.lanes()
   if is_intact and invalid == 0 { return }
 
   // The vector code only says that something is wrong. The plain code says what.
@@ -104,21 +104,16 @@ pub fn Run.verify(self) fails BadBank {
   for first in @start..@end by lane_count { @load(first, edit presets) }
 }
 
-simd fn invalid_lanes(layout: Layout, presets: Batch) -> LaneSet {
-  var invalid: LaneSet = 0
-  for parameter in layout.parameters { invalid |= parameter.invalid_lanes(presets.rows) }
-  invalid & presets.lanes()
-}
-
 // Names the first parameter that's wrong in any of the first 32 presets, or else in the others.
 fn invalid_code(layout: Layout, presets: Batch, first: PresetCount, invalid: LaneSet) -> BadBank {
   early = invalid & first_lanes(32)
+  suspects = if early != 0 { early } else { invalid }
   for parameter in layout.parameters {
-    found = parameter.invalid_lanes(presets.rows) & (if early != 0 { early } else { invalid })
-    if found != 0 {
-      lane = found.trailing_zeros()
+    for lane in 0..lane_count {
       code = parameter.field.read_lane(presets.rows, lane)
-      return :damaged(first + lane, :invalid_code(parameter.name, code))
+      if has_lane(suspects, lane) and not parameter.allows(code) {
+        return :damaged(first + lane, :invalid_code(parameter.name, code))
+      }
     }
   }
 

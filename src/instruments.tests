@@ -170,6 +170,15 @@ pub fn Instrument.bytes_of(self, patch: Patch) -> List<u8> {
   bytes
 }
 
+// Whether every knob's bits stand for one of its values.
+pub fn Instrument.allows(self, bytes: [u8]) -> Bool {
+  @knobs.all(knob => {
+    var code = 0
+    for i, bit in knob.bits { code += Int((bytes[bit / 8] >> (bit % 8)) & 1) << i }
+    knob.codes.values().has(code)
+  })
+}
+
 fn Patch.value(self, name: Str) -> Str { @values.get(name) else panic("the patch has that knob") }
 
 fn Instrument.knob(self, name: Str) -> read Knob? { @knobs.first_where(knob => knob.name == name) }

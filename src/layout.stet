@@ -2,7 +2,8 @@
 
 import ./dump { Header, ModelId, PresetCount, PresetSize }
 import ./field { Field }
-import ./lanes { LaneSet, Row, lanes_where }
+import ./lanes { LaneSet, Row }
+import ./limits { Limits }
 import ./lookup { Lookup }
 
 pub data Layout {
@@ -13,6 +14,7 @@ pub data Layout {
   parameters: List<Parameter> = [],
   positions: Map<Text, Size> = Map(),  // of the parameters, by name
   routes: List<Route> = [],
+  limits: Limits = Limits(),  // of the parameters' codes
 }
 
 // The bytes of a preset's name, which is padded with spaces.
@@ -52,7 +54,6 @@ pub data Range { low: i32, high: i32, low_code: u16, mask: u16 }
 
 pub data Choice {
   options: List<Option>,
-  known: Lookup,                       // the options' codes
   substitutes: Map<Text, u8> = Map(),  // the code to use for an option that only other models have
 }
 
@@ -61,6 +62,17 @@ pub data Option { name: Text, code: u8 }
 // The header of this model's dump at `index`, in a bank of `count`.
 pub fn Layout.header(self, index: PresetCount, count: PresetCount) -> Header {
   Header { model: @id, preset_size: @preset_size, index, count }
+}
+
+pub fn Layout.add(edit self, take parameter: Parameter) {
+  match parameter.values {
+    :number(range) => @limits.allow_run(parameter.field, range.low_code, range.span())
+    :choice(choice) =>
+      @limits.allow_codes(parameter.field, choice.options.map(option => option.code))
+  }
+
+  @positions[parameter.name] = @parameters.size
+  @parameters.push(parameter)
 }
 
 // How many steps there are from the lowest value to the highest.
@@ -77,32 +89,15 @@ pub fn Range.code_of(self, value: i32) -> u16 {
   (@low_code +% u16(Int(value) - @low)) & @mask
 }
 
-pub fn Choice.of(take options: List<Option>) -> Choice {
-  known = Lookup.of_set(options.map(option => option.code))
-  Choice { options, known }
-}
-
 pub fn Choice.code_of(self, name: Str) -> u8? {
   @options.first_where(option => option.name == name)?.code
 }
 
-// The lanes whose code stands for none of the parameter's values.
-pub inline fn Parameter.invalid_lanes(self, rows: [Row]) -> LaneSet {
+// Whether a code stands for one of the parameter's values.
+pub fn Parameter.allows(self, code: u16) -> Bool {
   match @values {
-    :number(range) => {
-      span = range.span()
-      if span == range.mask { return 0 }
-
-      if @field.is_narrow() {
-        codes = @field.read_narrow(rows)
-        (low_code, mask, last) = (u8.wrap(range.low_code), u8.wrap(range.mask), u8.wrap(span))
-        lanes_where(lane => ((codes[lane] -% low_code) & mask) > last)
-      } else {
-        codes = @field.read(rows)
-        lanes_where(lane => range.step_of(codes[lane]) > span)
-      }
-    }
-    :choice(choice) => ~choice.known.has(@field.read_narrow(rows))
+    :number(range) => range.step_of(code) <= range.span()
+    :choice(choice) => choice.options.any(option => option.code == code)
   }
 }
 

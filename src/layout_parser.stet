@@ -91,15 +91,7 @@ fn Draft.add_parameter(
   default_code = read_code(edit line, values)
   condition = if line.accept("when") { some(@read_condition(edit line)) } else { none }
 
-  @layout.positions[name] = @layout.parameters.size
-  @layout.parameters.push(Parameter {
-    name,
-    field: place,
-    values,
-    default_code,
-    is_default_neutral,
-    condition,
-  })
+  @layout.add(Parameter { name, field: place, values, default_code, is_default_neutral, condition })
 }
 
 // Reads CHOICE is [OPTION …].
@@ -263,7 +255,7 @@ fn read_options(edit line: Words, place: Field) -> Values {
     code += 1
   }
 
-  :choice(Choice.of(options))
+  :choice(Choice { options })
 }
 
 // Reads one of a parameter's values, and returns its code.

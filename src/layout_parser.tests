@@ -1,3 +1,5 @@
+import ./limits { Limits }
+
 fn parse_lines(lines: Str) -> Layout { parse("model Test id 1 size 8\n{lines}") }
 
 fn refusal(lines: Str) -> Text {
@@ -25,18 +27,30 @@ test "a layout with each kind of field" {
   wave = Parameter {
     name: "wave",
     field: Field { low_byte: 2, high_byte: 2, shift: 4, width: 3 },
-    values: :choice(Choice.of([
-      Option { name: "saw", code: 0 },
-      Option { name: "square", code: 5 },
-      Option { name: "pulse", code: 6 },
-    ])),
+    values: :choice(Choice {
+      options: [
+        Option { name: "saw", code: 0 },
+        Option { name: "square", code: 5 },
+        Option { name: "pulse", code: 6 },
+      ],
+    }),
     default_code: 5,
   }
 
   name = NameField { at: 4, length: 4 }
   positions: Map<Text, Size> = Map.of_pairs([("cutoff", 0), ("wave", 1)])
-  expect parsed
-    == Layout { model: "Wren", id: 7, preset_size: 8, name, parameters: [cutoff, wave], positions }
+  var limits = Limits()
+  limits.allow_run(cutoff.field, 0, 1000)
+  limits.allow_codes(wave.field, [0, 5, 6])
+  expect parsed == Layout {
+    model: "Wren",
+    id: 7,
+    preset_size: 8,
+    name,
+    parameters: [cutoff, wave],
+    positions,
+    limits,
+  }
 }
 
 fn default_code(line: Str) -> u16 { parse_lines(line).parameters[0].default_code }
