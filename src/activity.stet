@@ -2,7 +2,7 @@
 
 import ./batch { Batch }
 import ./field { Field, Pattern }
-import ./lanes { LaneSet, all_lanes, each_lane }
+import ./lanes { LaneSet, Row, all_lanes, each_lane }
 import ./layout { Layout, Route }
 import ./lookup { Lookup }
 
@@ -105,4 +105,17 @@ pub simd fn Activity.update(edit self, rules: Rules, presets: Batch) {
       @active[moved] |= @enabled[moved] & (u64(1) << lane)
     })
   }
+}
+
+// Some of the lanes in which a parameter is active, found without working out all the others. It
+// has none for a part of a route, or for a parameter that's behind two conditions.
+pub inline fn surely_active(layout: Layout, index: Size, rows: [Row]) -> LaneSet {
+  parameter = layout.parameters[index]
+  if parameter.route is not none { return 0 }
+
+  turned_up = ~parameter.neutral_lanes(rows)
+  condition = parameter.condition else return turned_up
+  choice = layout.parameters[condition.choice]
+  if choice.condition is not none { return 0 }
+  turned_up & condition.options.has(choice.field.read_narrow(rows))
 }

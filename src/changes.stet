@@ -112,6 +112,19 @@ pub simd fn Changes.find(edit self, plan: Plan, migration: Migration) -> LaneSet
   changed
 }
 
+// Returns the same as `find`, but may leave the changes themselves unknown. On the way to a much
+// smaller model, a few of the parameters that it drops usually show that every preset has changed.
+pub simd fn Changes.find_any(edit self, plan: Plan, migration: Migration) -> LaneSet {
+  used = migration.before.lanes()
+  var changed: LaneSet = 0
+  for index in plan.dropped {
+    changed |= activity.surely_active(plan.source, index, migration.before.rows) & used
+    if changed == used { return used }
+  }
+
+  @find(plan, migration)
+}
+
 // Passes `visit` the number and the lanes of each change that happened, in order.
 pub inline fn Changes.each(self, visit: fn(Size, LaneSet)) {
   // A test of each would often be mispredicted, so a mask picks them out, 64 at a time.

@@ -27,7 +27,7 @@ pub fn save(plan: Plan, source: BankFile, path: Path, counts_changes: Bool) -> S
       worker.each_batch(plan, source, index * share, share, (edit migration, edit found, first) => {
         edit dumps = out[(first - index * share) * stride..][..migration.after.size * stride]
         migration.write_dumps(plan.target.header(first, source.count), edit dumps)
-        if counts_changes { found.find(plan, migration) } else { 0 }
+        if counts_changes { found.find_any(plan, migration) } else { 0 }
       })
     },
   )
@@ -74,7 +74,7 @@ pub fn count_changes(plan: Plan, source: BankFile) -> Size {
         source,
         index * share,
         share,
-        (edit migration, edit found, _) => found.find(plan, migration),
+        (edit migration, edit found, _) => found.find_any(plan, migration),
       )
     },
   )

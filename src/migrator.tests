@@ -88,6 +88,16 @@ test "a value that isn't in use can be clipped without changing the sound" {
   expect changes_of(with_pulse, narrow, [0, 1, 80]) == ""
 }
 
+test "a dropped parameter is a change only where it's in use, however many conditions decide that" {
+  without_width = with_pulse.cut_text("\nnumber").0
+  expect changes_of(with_pulse, without_width, [1, 1, 80]) == "dropped width 80"
+  expect changes_of(with_pulse, without_width, [1, 0, 80]) == ""
+  expect changes_of(with_pulse, without_width, [0, 1, 80]) == ""
+  expect changes_of(with_pulse, "choice osc 0:1 [off on] default on", [1, 0, 80])
+    == "dropped wave saw"
+  expect changes_of(with_pulse, "choice osc 0:1 [off on] default on", [0, 1, 80]) == ""
+}
+
 test "the same value is a change if only one model uses it" {
   always_used = with_pulse.replace(" when wave is [pulse pwm]", "")
   expect changes_of(with_pulse, always_used, [1, 0, 80]) == "activated width 80 -> 80"
