@@ -61,7 +61,7 @@ fn begin(path: Path) -> (OpenFile, OpenFile)? {
 }
 
 fn finish(folder: OpenFile, file: OpenFile) fails FsError {
-  file.sync()
+  if Disk.sync(file, true) is :failed(reason) { fail reason }
   match Disk.publish(file, false, false) {
     :done => {}
     :failed(reason) => fail reason
@@ -70,7 +70,10 @@ fn finish(folder: OpenFile, file: OpenFile) fails FsError {
   }
 
   // Not every folder can be synced.
-  folder.sync() catch :invalid | :unsupported {}
+  match Disk.sync(folder, true) {
+    :done | :failed(:invalid | :unsupported) => {}
+    :failed(reason) => fail reason
+  }
 }
 
 fn fill<W: Owned, E: Copy>(
