@@ -23,7 +23,7 @@ pub fn run<W: Owned, E: Copy>(
   make: concurrent fn(edit W, Size, edit List<u8>) -> Size fails E,
 ) -> Size fails E | io.Error {
   core_count = cores.count().clamp(1, max(count, 1))
-  with Belt = Pieces { count, core_count, spare: List.filled(buffers_per_core * core_count, []) } {
+  with Belt = Pieces { count, spare: List.filled(buffers_per_core * core_count, []) } {
     cores.each(core_count, core => {
       var worker = start()
       if core > 0 { return help(edit worker, make) }
@@ -86,7 +86,6 @@ locked port Belt = Pieces { job_for_leader, job_for_helper, deliver, give_back, 
 // Pieces are started in order, each with its buffer, so the next one to write never lacks one.
 type Pieces {
   count: Size,
-  core_count: Size,
   spare: List<List<u8>>,
   ready: Map<Size, List<u8>> = Map(),
   started: Size = 0,
@@ -120,9 +119,7 @@ fn Pieces.deliver(edit self, index: Size, take piece: List<u8>, tally: Size) {
 fn Pieces.give_back(edit self, take buffer: List<u8>) {
   @written += 1
   @spare.push(buffer)
-
-  // Waking a core holds up the writing, so that waits until there's work for several pieces.
-  if @spare.size >= @core_count - 1 { buffer_freed.wake_one() }
+  buffer_freed.wake_one()
 }
 
 fn Pieces.total(self) -> Size { @sum }
