@@ -7,7 +7,12 @@ import cores
 import io
 import tasks
 
+// More would only wait for the writing, and hold memory.
+const max_cores = 8
 const buffers_per_core = 2
+
+// Room for most pieces. What isn't used costs nothing, while growing leaves the old blocks behind.
+const buffer_capacity = 1 << 20
 
 const piece_made = tasks.Notify.new()
 const buffer_freed = tasks.Notify.new()
@@ -22,7 +27,7 @@ pub fn run<W: Owned, E: Copy>(
   start: concurrent fn() -> W,
   make: concurrent fn(edit W, Size, edit List<u8>) -> Size fails E,
 ) -> Size fails E | io.Error {
-  core_count = cores.count().clamp(1, max(count, 1))
+  core_count = cores_for(count)
   with Belt = Pieces { count, spare: List.filled(buffers_per_core * core_count, []) } {
     cores.each(core_count, core => {
       var worker = start()
@@ -38,6 +43,9 @@ pub fn run<W: Owned, E: Copy>(
     Belt.total()
   }
 }
+
+// How many cores to make this many pieces on.
+pub fn cores_for(count: Size) -> Size { min(cores.count(), count.clamp(1, max_cores)) }
 
 fn lead<W, E>(
   edit worker: W,
@@ -75,6 +83,7 @@ fn make_piece<W, E>(
   take buffer: List<u8>,
 ) fails E {
   buffer.clear()
+  buffer.reserve(buffer_capacity)
   tally = make(edit worker, index, edit buffer)
   Belt.deliver(index, buffer, tally)
 }

@@ -86,7 +86,7 @@ fn fill<W: Owned, E: Copy>(
   make: concurrent fn(edit W, Size, edit [u8]) -> Size fails E,
 ) -> Size fails E | io.Error {
   count = size.ceil_div(piece_size)
-  writers = cores.count().clamp(1, count.clamp(1, 255))
+  writers = conveyor.cores_for(count)
   syncers = Int(size > sync_step)
 
   // Without its blocks, a write would wait for each sync. If there's no room, a write says so.

@@ -16,7 +16,7 @@ pub fn print(source: BankFile) {
   lines_per_preset = source.layout.parameters.size + 1
   share = min(
     lines_per_share.ceil_div(lines_per_preset).round_up(lane_count),
-    batch.share_of_work(source.layout.preset_size),
+    min(sheets.most_presets(lines_per_preset), batch.share_of_work(source.layout.preset_size)),
   )
 
   lines = source.layout.parameters.map(

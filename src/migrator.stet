@@ -37,7 +37,7 @@ pub fn save(plan: Plan, source: BankFile, path: Path, counts_changes: Bool) -> S
 pub fn print_report(plan: Plan, source: BankFile) -> Size {
   proved require identical(source.layout, plan.source)
 
-  share = share_of_work(plan)
+  share = min(share_of_work(plan), sheets.most_presets(1 + plan.dropped.size + plan.added.size))
   wording = Wording(plan)
   conveyor.run(
     source.count.ceil_div(share),

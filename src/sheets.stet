@@ -14,6 +14,9 @@ pub type Sheets { sheets: List<Sheet> = List.filled(lane_count, Sheet {}) }
 
 type Sheet { bytes: List<u8> = [], used: Size = 0 }
 
+// How many presets' text to hold at once, at the most. For a vast layout, it's less than a batch.
+pub fn most_presets(lines_per_preset: Size) -> Size { (1 << 19).ceil_div(lines_per_preset) }
+
 pub fn Sheets.new() -> Sheets { Sheets {} }
 
 // Has `write` add to the sheet of each of these lanes. It gets `room` bytes to write in, and

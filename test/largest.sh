@@ -32,3 +32,11 @@ done
 "$PROGRAM" migrate vast1.syx --from vast1.layout --to vast2.layout -q -o new.syx > totals
 echo '1,000 presets from Vast1 to Vast2: 1,000 unchanged, 0 changed' | diff - totals
 cmp vast2.syx new.syx
+
+# Each preset has over 100,000 lines, so a core is given less than a batch at a time.
+python3 "$here/make_bank.py" vast1.layout vast.presets 21 > few.syx
+echo 'model Bare id 3 size 1' > bare.layout
+"$PROGRAM" show few.syx --layout vast1.layout > shown
+test "$(wc -l < shown)" -eq $((21 * 131065))
+"$PROGRAM" migrate few.syx --from vast1.layout --to bare.layout > report
+sed '$d; s/: changed$//; s/^  dropped    //' report | cmp - shown
