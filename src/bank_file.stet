@@ -3,7 +3,6 @@
 import cores
 import io
 import ./bank { BadBank, Run }
-import ./batch
 import ./dump { PresetCount }
 import ./layout { Layout }
 

@@ -4,7 +4,6 @@
 // writes it for every preset of a batch that has it. One whose words are too long for the blocks is
 // written the plain way.
 
-import hint
 import ./field { Field }
 import ./lanes { Codes, LaneSet, Row, codes_of, each_lane }
 import ./layout { Parameter, Range }
@@ -133,7 +132,6 @@ simd fn add_number(
   head: Head,
   numbers: Numbers,
 ) {
-  hint.no_inline()
   (steps, digits) = (numbers.steps(presets), digits_from(numbers.range.low))
   sheets.add(lanes, room, (lane, edit out) => {
     var at = head.put(edit out, 0)
@@ -149,7 +147,6 @@ simd fn add_option(
   head: Head,
   options: Options,
 ) {
-  hint.no_inline()
   (chosen, names) = (options.chosen(presets), options.names[..])
   sheets.add(lanes, room, (lane, edit out) => {
     var at = head.put(edit out, 0)
@@ -166,7 +163,6 @@ simd fn add_numbers(
   from: Numbers,
   to: Numbers,
 ) {
-  hint.no_inline()
   (old_steps, old_digits) = (from.steps(presets), digits_from(from.range.low))
   (new_steps, new_digits) = (to.steps(presets), digits_from(to.range.low))
   sheets.add(lanes, room, (lane, edit out) => {
@@ -188,7 +184,6 @@ simd fn add_options(
   to: Options,
   ending: Short,
 ) {
-  hint.no_inline()
   (old_chosen, old_names) = (from.chosen(presets), from.names[..])
   (new_chosen, new_names) = (to.chosen(presets), to.names[..])
   sheets.add(lanes, room, (lane, edit out) => {

@@ -3,7 +3,6 @@
 // Writing one kind of line for all the presets that have it is much quicker than going through each
 // preset's lines in turn. So every preset has a sheet to itself, and they're joined at the end.
 
-import hint
 import ./batch { Batch }
 import ./lanes { Lane, LaneSet, Row, each_lane, lane_count, lanes_where }
 import ./layout { NameField }
@@ -38,10 +37,7 @@ pub inline fn Sheets.add_words(edit self, lanes: LaneSet, words: [u8]) {
   @add(lanes, words.size, (_, edit out) => put(edit out, 0, words))
 }
 
-fn Sheet.enlarge(edit self, room: Size) {
-  hint.no_inline()
-  @bytes.grow_to(@used + @used / 4 + room, 0)
-}
+fn Sheet.enlarge(edit self, room: Size) { @bytes.grow_to(@used + @used / 4 + room, 0) }
 
 // Moves all the text to `out`, in order.
 pub fn Sheets.move_to(edit self, edit out: List<u8>) {
