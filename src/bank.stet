@@ -74,7 +74,7 @@ pub fn share_to_verify(preset_size: PresetSize) -> Size {
 }
 
 fn verify_frame(bytes: [u8], position: PresetCount, expected: Header) fails BadBank {
-  tested claim succeeds == dump.has_dump(bytes, position, expected)
+  claim succeeds == dump.has_dump(bytes, position, expected)
 
   index = expected.index
   at = position * dump.total_size(expected.preset_size)

@@ -151,6 +151,29 @@ pub proof fn clipping_is_right(from: Range, to: Range, code: u16) {
   steps_add_up(to.low_code, to.mask, first, step -% clip.first_step)
 }
 
+// In bytes, a number is clipped just as it is in words.
+pub proof fn narrow_clipping_agrees(from: Range, to: Range, code: u8) {
+  require from.mask <= 255, from.low_code <= 255, to.mask <= 255
+
+  spec clip = Clip.between(from, to)
+  spec narrow = NarrowClip.of(clip)
+  claim narrow.convert(code) == clip.convert(code)
+  claim narrow.is_outside(code) == clip.is_outside(code),
+    narrow.ranges_overlap == clip.ranges_overlap
+
+  bytes_agree(narrow, clip, code)
+}
+
+proof fn bytes_agree(narrow: NarrowClip, clip: Clip, code: u8) {
+  require narrow.low_code == clip.from.low_code, narrow.from_mask == clip.from.mask
+  require narrow.first_step == clip.first_step, narrow.last_step == clip.last_step
+  require narrow.first_code == clip.first_code, narrow.to_mask == clip.to_mask
+  require clip.first_step <= clip.last_step
+
+  claim narrow.convert(code) == clip.convert(code) by bits
+  claim narrow.is_outside(code) == clip.is_outside(code) by bits
+}
+
 // Wrapping at a field's width doesn't disturb a sum of steps that fits in it.
 proof fn steps_add_up(low_code: u16, mask: u16, first: u16, more: u16) {
   require (Int(mask) + 1).is_power_of_two(), first + more <= mask

@@ -100,7 +100,8 @@ pub fn verify(bytes: [u8]) -> Header fails Damage {
   }
 }
 
-// Writes the header and the trailer around a payload that's already in place.
+// Writes the header and the trailer around a payload that's already in place. The program seals 64
+// dumps at once, in frames.stet, and the tests compare that with this.
 pub fn seal(edit bytes: [u8], header: Header) {
   require bytes.size == total_size(header.preset_size)
   require bytes[header_size..bytes.size - trailer_size].is_ascii()
