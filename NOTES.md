@@ -27,4 +27,4 @@
 - Two layouts are refused if they differ but share an id, if a name is a number in one and a choice in the other, or if it's part of a route in only one.
 - The new bank is saved before the report is printed. It replaces any file of that name, and can't go to a pipe.
 - In a printed name, a quote, a backslash and any byte that isn't printable ASCII appear as `\xNN`.
-- A bank's file that's changed in place during a run ends the run with exit code 2. By then the new bank may have been saved, if only the report was left to do.
+- If a bank's file changes in place while it's being read, the run ends with exit code 2. If only the report was left to do, the new bank has been saved, and part of the report may have been printed.

@@ -1,6 +1,6 @@
 # patchmig
 
-Moves a bank of synthesizer presets from one model to another, and reports which sounds can't carry over unchanged. It unpacks the seven-bit dumps, relocates each field, translates choice codes and repacks the result, 32 presets at a time, with SIMD shuffles and lookups.
+Moves a bank of synthesizer presets from one model to another, and reports which sounds can't carry over unchanged. It unpacks the seven-bit dumps, relocates each field, translates choice codes and repacks the result, 64 presets at a time, with SIMD shuffles and lookups.
 
     stet build -o tmp/patchmig
     tmp/patchmig migrate examples/kestrel.syx --from examples/kestrel.layout --to examples/wren.layout -o tmp/wren.syx
@@ -28,7 +28,14 @@ Leave out `-o` to get just the report, or add `-q` to print just the totals. To 
 
 The exit code is 0 on success, even if sounds changed, 1 for a bank that's damaged or from another model, 2 for a bad command, layout or input path, and 3 if output couldn't be written.
 
-A bank is read whole into memory. The longest one possible, of 2,097,151 Kestrel presets (151 MB), takes about half a second on four cores, including saving the new bank and a 251 MB report.
+## Speed
+
+A bank is read a piece at a time, on up to eight cores, so its length doesn't affect the memory that's used. One that comes from a pipe is held whole. These times are for four cores with AVX-512, and include saving the new bank and syncing it. They're mostly those of the writing, and [bench/run.sh](bench/run.sh) measures them.
+
+| Bank | With the report in a file | With `-q` |
+|-|-|-|
+| 2,000,000 presets of 400 parameters (928 MB), with a 2.2 GB report | 1.1 s, 13 MB | 0.37 s, 6 MB |
+| 2,097,151 Kestrel presets (151 MB), with a 400 MB report | 0.18 s, 11 MB | 0.07 s, 5 MB |
 
 ## Layouts
 
@@ -70,16 +77,18 @@ A bank is a file of dumps, one for each preset. A dump has the model's id, its p
 ## What's proved and what's tested
 
 Proved:
-- A bank is accepted only if it's exactly its dumps, all present, in order and for the layout's model, each with the right marks, length and checksum, and no top bit set between the marks. The types let only an accepted bank be migrated.
-- The check of a dump's frame accepts every intact one, refuses any other, and can't crash. Changing one byte of an intact dump never leaves it intact.
-- Each dump that's made for the target has an intact frame. Joining the dumps into a file is only tested.
-- The arithmetic that clips one number gives the nearest value in the target's range, and tells exactly when that's a different value. Reading a field as a number, and clipping a whole batch, are only tested.
+- The plain check of one dump's frame accepts every intact one, refuses any other, and can't crash. It reads a bank's first dump and words a refusal, and it's what the vector check is tested against.
+- Changing one byte of an intact dump never leaves it intact.
+- The arithmetic that clips one number gives the nearest value in the target's range, and tells exactly when that's a different value. The version for fields of up to eight bits gives the same answers. Reading a field as a number, and clipping a whole batch, are only tested.
 
 Checked for every dump, as it's made: no payload byte has its top bit set.
 
 Only tested, by hand-worked cases, a separate encoder, and a plain model run on invented instruments:
+- A bank is accepted only if it's exactly its dumps, all present, in order and for the layout's model, each with the right marks, length and checksum, and no top bit set between the marks.
+- Each dump that's made for the target has an intact frame, and is at its place in the file.
 - A bank converted to its own model comes back byte for byte.
 - A preset is called unchanged exactly when its name and its active values are the same in both models.
+- The report has exactly the lines that it should, in order, whichever core wrote them.
 - Packing, field positions and choice codes are right, and the target gets only values that its layout allows.
 - A route never moves a different parameter than it did.
 - Sound banks are accepted, and those with a value outside their layout aren't.
