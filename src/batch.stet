@@ -2,7 +2,7 @@
 
 import ./dump { Header, PresetSize }
 import ./frames
-import ./lanes { LaneSet, Row, first_lanes, lane_count, zero_row }
+import ./lanes { LaneSet, Row, column, first_lanes, lane_count, zero_row }
 import ./layout { Layout }
 import ./septets
 import ./tiles
@@ -34,13 +34,22 @@ pub fn Batch.load(edit self, dumps: [u8], first: Header, count: Size) -> Bool {
   require count <= lane_count, first.index + count <= first.count
   require @packed.size == dump.total_size(first.preset_size)
 
-  tested claim result == (every lane in 0..count {
-    dump.has_dump(dumps, lane, Header { ..first, index: first.index + lane })
-  })
+  claim result == every lane in 0..count { dump.has_dump(dumps, lane, first.after(lane)) }
 
   @size = count
   tiles.gather(dumps, edit @packed)
   septets.unpack(@packed[dump.header_size..], edit @rows)
+  prove every lane in 0..count {
+    dump.has_dump(dumps, lane, first.after(lane))
+      == dump.is_intact(column(@packed, lane), first.after(lane))
+  } by {
+    if (lane + 1) * @packed.size <= dumps.size {
+      prove dumps[lane * @packed.size..][..@packed.size] == column(@packed, lane)
+    } else {
+      prove @packed[@packed.size - 1][lane] == 0
+    }
+  }
+
   (@lanes() & ~frames.intact_lanes(@packed, first)) == 0
 }
 
@@ -49,11 +58,13 @@ pub fn Batch.write_dumps(edit self, first: Header, edit out: [u8]) {
   require first.index + @size <= first.count
   require @packed.size == dump.total_size(first.preset_size), out.size == @size * @packed.size
 
-  tested claim every lane in 0..@size {
-    dump.has_dump(out, lane, Header { ..first, index: first.index + lane })
-  }
+  require @rows.size == first.preset_size.round_up(7)
+  claim every lane in 0..@size { dump.has_dump(out, lane, first.after(lane)) }
 
   septets.pack(@rows, edit @packed[dump.header_size..])
   frames.seal(edit @packed, first)
   tiles.scatter(@packed, edit out)
+  prove every lane in 0..@size {
+    out[lane * @packed.size..][..@packed.size] == column(@packed, lane)
+  }
 }

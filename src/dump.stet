@@ -29,6 +29,13 @@ pub type PresetCount = Int where 0 <= it < 1 << 21
 
 pub data Header { model: ModelId, preset_size: PresetSize, index: PresetCount, count: PresetCount }
 
+// The header of the dump that's `distance` after this one.
+pub spec fn Header.after(self, distance: Int) -> Header {
+  require 0 <= distance, @index + distance < @count
+
+  Header { ..self, index: @index + distance }
+}
+
 pub table Damage | message: Str {
   cut_short      | "it's cut short"
   no_start       | "it doesn't start with F0 7D"

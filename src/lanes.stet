@@ -19,6 +19,9 @@ pub type LaneSet = u64
 pub const all_lanes: LaneSet = 0xffff_ffff_ffff_ffff
 pub const zero_row: Row = [0; lane_count]
 
+// The bytes that one lane has in these rows.
+pub spec fn column(rows: [Row], lane: Lane) -> [u8] { rows.map(row => row[lane]) }
+
 pub inline fn row_of(byte_in: fn(Lane) -> u8) -> Row {
   var row = [u8(0); lane_count]
   for lane in 0..lane_count { row[lane] = byte_in(lane) }
@@ -34,6 +37,8 @@ pub inline fn codes_of(code_in: fn(Lane) -> u16) -> Codes {
 pub inline fn lanes_where(holds: fn(Lane) -> Bool) -> LaneSet { masks.bitmask_x64(holds) }
 
 pub fn first_lanes(count: Size) -> LaneSet {
+  claim every lane in 0..lane_count { has_bit(result, lane) == (lane < count) }
+
   if count == lane_count { all_lanes } else { (u64(1) << count) - 1 }
 }
 
