@@ -107,29 +107,6 @@ pub fn verify(bytes: [u8]) -> Header fails Damage {
   }
 }
 
-// Writes the header and the trailer around a payload that's already in place. The program seals 64
-// dumps at once, in frames.stet, and the tests compare that with this.
-pub fn seal(edit bytes: [u8], header: Header) {
-  require bytes.size == total_size(header.preset_size)
-  require bytes[header_size..bytes.size - trailer_size].is_ascii()
-
-  claim is_intact(bytes, header)
-  claim every at in header_size..bytes.size - trailer_size { bytes[at] == (old bytes)[at] }
-
-  bytes[0] = start_mark
-  bytes[1] = maker_id
-  bytes[2] = u8(header.model)
-  put_two_septets(edit bytes, 3, header.preset_size)
-  put_three_septets(edit bytes, 5, header.index)
-  put_three_septets(edit bytes, 8, header.count)
-
-  trailer = bytes.size - trailer_size
-  checksum = Int(crc.crc32c(0, bytes[1..trailer]))
-  put_two_septets(edit bytes, trailer, checksum % (1 << 14))
-  put_three_septets(edit bytes, trailer + 2, checksum / (1 << 14))
-  bytes[bytes.size - 1] = end_mark
-}
-
 // No change to a single byte turns an intact dump into another.
 pub proof fn one_wrong_byte_shows(bytes: [u8], header: Header, at: Int, byte: u8, other: Header) {
   require is_intact(bytes, header), 0 <= at < bytes.size, byte != bytes[at]
@@ -144,14 +121,4 @@ inline fn two_septets(bytes: [u8], at: Size) -> Int { Int(bytes[at]) + Int(bytes
 
 inline fn three_septets(bytes: [u8], at: Size) -> Int {
   Int(bytes[at]) + two_septets(bytes, at + 1) * 128
-}
-
-inline fn put_two_septets(edit bytes: [u8], at: Size, number: Size) {
-  bytes[at] = u8(number % 128)
-  bytes[at + 1] = u8(number / 128)
-}
-
-inline fn put_three_septets(edit bytes: [u8], at: Size, number: Size) {
-  bytes[at] = u8(number % 128)
-  put_two_septets(edit bytes, at + 1, number / 128)
 }

@@ -1,3 +1,6 @@
+import ./frames
+import ./lanes { row_of }
+
 const header = Header { model: 5, preset_size: 2, index: 130, count: 20_000 }
 
 // The checksum was worked out by another implementation of CRC-32C.
@@ -6,10 +9,10 @@ const sample: [u8] = [
 ]
 
 test "a dump, worked by hand" {
-  var bytes = List.filled(sample.size, u8(0xff))
-  bytes[11..14].copy_from([1, 0x7f, 0x41])
-  seal(edit bytes, header)
-  expect bytes == sample
+  var rows = sample.map(_ => row_of(_ => 0xff))
+  for at in 11..14 { rows[at] = row_of(_ => sample[at]) }
+  frames.seal(edit rows, header)
+  expect rows.map(row => row[0]) == sample
   expect verify(sample) == header
   expect verify(concat([sample, sample])) == header
 }

@@ -1,13 +1,13 @@
 import random
 import ./lanes { all_lanes }
+import ./plain
 
-// Dumps that the code for one dump has sealed, around random payloads.
+// Dumps of random presets, from the plain encoder.
 fn sealed_singly(first: Header) -> List<Row> {
   var rng = random.new(u64(first.index))
   dumps = List.filled_by(lane_count, lane => {
-    var bytes = List.filled_by(dump.total_size(first.preset_size), _ => u8(rng.below(128)))
-    dump.seal(edit bytes, Header { ..first, index: first.index + lane })
-    bytes
+    preset = List.filled_by(first.preset_size, _ => u8(rng.below(256)))
+    plain.dump(first.model, preset, first.index + lane, first.count)
   })
 
   List.filled_by(dumps[0].size, at => row_of(lane => dumps[lane][at]))

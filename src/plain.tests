@@ -25,18 +25,19 @@ pub fn framed(body: [u8]) -> List<u8> {
   concat([[0xf0], body, septets(crc.crc32c(0, body), 5), [0xf7]])
 }
 
+pub fn dump(model: Int, preset: [u8], index: Int, count: Int) -> List<u8> {
+  framed(concat([
+    [0x7d, u8(model)],
+    septets(preset.size, 2),
+    septets(index, 3),
+    septets(count, 3),
+    pack(preset),
+  ]))
+}
+
 pub fn bank(model: Int, presets: [List<u8>]) -> List<u8> {
   var bytes = List<u8>()
-  for index, preset in presets {
-    body = concat([
-      [0x7d, u8(model)],
-      septets(preset.size, 2),
-      septets(index, 3),
-      septets(presets.size, 3),
-      pack(preset),
-    ])
-    bytes.append(framed(body))
-  }
+  for index, preset in presets { bytes.append(dump(model, preset, index, presets.size)) }
 
   bytes
 }
