@@ -5,12 +5,12 @@ import ./instruments
 
 test "the limits refuse exactly the codes that stand for no value" (seed: u64) {
   var rng = random.new(seed)
-  instrument = instruments.invent(edit rng, 1)
+  (instrument, other) = instruments.invent_pair(edit rng)
   layout = layout_parser.parse(instrument.layout())
 
   // Each preset is sound, or was before one of its bits was flipped.
   presets = List.filled_by(lane_count, _ => {
-    var bytes = instrument.bytes_of(instrument.any_patch(edit rng))
+    var bytes = instrument.noisy_bytes_of(edit rng, instrument.any_patch(edit rng, other))
     bytes[rng.below(bytes.size)] ^= u8(1) << rng.below(8)
     bytes
   })

@@ -159,12 +159,18 @@ test "both layouts have to agree on what's a route" {
 test "invented instruments get the dumps, verdicts and report that a plain model gives" (
   seed: u64,
 ) {
+  compare_with_model(seed)
+}
+
+// A quick run may give the test above only four seeds.
+test "so do the same 500 in every run" { compare_with_model(u64(each(0..500))) }
+
+fn compare_with_model(seed: u64) {
   var rng = random.new(seed)
-  from = instruments.invent(edit rng, 1)
-  to = instruments.invent(edit rng, 2)
-  patches = List.filled_by(1 + rng.below(70), _ => from.any_patch(edit rng))
+  (from, to) = instruments.invent_pair(edit rng)
+  patches = List.filled_by(1 + rng.below(70), _ => from.any_patch(edit rng, to))
   adopted = patches.map(patch => to.adopt(from, patch))
-  bytes = plain.bank(1, patches.map(patch => from.bytes_of(patch)))
+  bytes = plain.bank(1, patches.map(patch => from.noisy_bytes_of(edit rng, patch)))
 
   plan = Plan(parse(from.layout()), parse(to.layout()))
   whole = migrate_whole(plan, bytes)
@@ -182,7 +188,7 @@ test "invented instruments get the dumps, verdicts and report that a plain model
       == "{i + 1} \"{patch.name}\": {if is_same { "unchanged" } else { "changed" }}"
 
     // A route that's still live moves what it moved before.
-    for route in instruments.routes {
+    for route in to.routes {
       if to.sound(adopted[i]).get("{route}.destination") is some(destination) {
         expect patch.values.get("{route}.destination") == destination
       }
