@@ -16,13 +16,19 @@ pub inline fn Field.mask(self) -> u16 { u16(0xffff) >> (16 - @width) }
 
 // The position of each of the field's bits in the preset, as 8 * byte + bit.
 pub fn Field.bits(self) -> List<Int> {
+  claim every byte: Size {
+    every bit in 0..8 {
+      if has_bit(@bits_in(byte), bit) { result.has(8 * byte + bit) }
+    }
+  }
+
   List.filled_by(@width, i => {
     bit = @shift + i
     if bit < 8 { 8 * @low_byte + bit } else { 8 * @high_byte + bit - 8 }
   })
 }
 
-spec fn byte_of(preset: [u8], at: Int) -> u8 { preset.get(at) else 0 }
+pub spec fn byte_of(preset: [u8], at: Int) -> u8 { preset.get(at) else 0 }
 
 spec fn agree_in(a: u8, b: u8, bits: u8) -> Bool {
   opaque

@@ -6,16 +6,21 @@ import ./lanes { LaneSet, Row }
 import ./limits { Limits }
 import ./lookup { Lookup }
 
-pub data Layout {
-  model: Text,
-  id: ModelId,
-  preset_size: PresetSize,
-  name: NameField = NameField { at: 0, length: 0 },
-  parameters: List<Parameter> = [],
-  positions: Map<Text, Size> = Map(),  // of the parameters, by name
-  routes: List<Route> = [],
-  limits: Limits = Limits(),  // of the parameters' codes
+pub type Layout {
+  pub readonly model: Text,
+  pub readonly id: ModelId,
+  pub readonly preset_size: PresetSize,
+  pub readonly name: NameField = NameField { at: 0, length: 0 },
+  pub readonly parameters: List<Parameter> = [],
+  pub readonly positions: Map<Text, Size> = Map(),  // of the parameters, by name
+  pub readonly routes: List<Route> = [],
+  pub readonly limits: Limits = Limits(),  // of the parameters' codes
 }
+  claim every i in 0..@parameters.size { @parameters[i].is_sound() }
+  claim every i in 0..@parameters.size { @positions.get(@parameters[i].name) == i }
+  claim every name, i in @positions { i < @parameters.size and @parameters[i].name == name }
+  // The limits pass a preset exactly when each of its codes stands for a value.
+  claim every preset: List<u8> { @limits.pass(preset) == are_allowed(@parameters, preset) }
 
 // The bytes of a preset's name, which is padded with spaces.
 pub data NameField { at: PresetSize, length: PresetSize }
@@ -59,12 +64,62 @@ pub data Choice {
 
 pub data Option { name: Text, code: u8 }
 
+// Whether each parameter's code in this preset stands for one of its values.
+pub spec fn are_allowed(parameters: [Parameter], preset: [u8]) -> Bool {
+  every i in 0..parameters.size {
+    parameters[i].values.include(parameters[i].field.code_in(preset))
+  }
+}
+
+pub spec fn Values.include(self, code: u16) -> Bool {
+  match self {
+    :number(range) => code <= range.mask and range.value_of(code) <= range.high
+    :choice(choice) => any option in choice.options { option.code == code }
+  }
+}
+
+// Whether each value has one code, which fits the field.
+pub spec fn Values.fit(self, field: Field) -> Bool {
+  match self {
+    :number(range) => range.mask == field.mask() and range.low_code <= range.mask
+    :choice(choice) => field.is_narrow()
+      and are_distinct(choice.options)
+      and (every option in choice.options { option.code <= field.mask() })
+      and every _, code in choice.substitutes {
+        any option in choice.options { option.code == code }
+      }
+  }
+}
+
+pub spec fn are_distinct(options: [Option]) -> Bool {
+  every j in 0..options.size {
+    every i in 0..j {
+      options[i].code != options[j].code and options[i].name != options[j].name
+    }
+  }
+}
+
+pub spec fn Parameter.is_sound(self) -> Bool {
+  opaque
+
+  @values.fit(@field) and @values.include(@default_code)
+}
+
+// A layout with nothing in it yet.
+pub fn Layout.new(take model: Text, id: ModelId, preset_size: PresetSize) -> Layout {
+  Layout { model, id, preset_size }
+}
+
 // The header of this model's dump at `index`, in a bank of `count`.
 pub fn Layout.header(self, index: PresetCount, count: PresetCount) -> Header {
   Header { model: @id, preset_size: @preset_size, index, count }
 }
 
+pub fn Layout.set_name(edit self, name: NameField) { @name = name }
+
 pub fn Layout.add(edit self, take parameter: Parameter) {
+  proved require parameter.is_sound(), not @positions.has(parameter.name)
+
   match parameter.values {
     :number(range) => @limits.allow_run(parameter.field, range.low_code, range.span())
     :choice(choice) =>
@@ -73,6 +128,21 @@ pub fn Layout.add(edit self, take parameter: Parameter) {
 
   @positions[parameter.name] = @parameters.size
   @parameters.push(parameter)
+}
+
+// Has a choice use this code for another model's option.
+pub fn Layout.add_substitute(edit self, position: Size, foreign: Str, code: u8) {
+  proved require position < @parameters.size, @parameters[position].values.include(code)
+
+  if edit @parameters[position].values is :choice(choice) { choice.substitutes[foreign] = code }
+}
+
+pub fn Layout.add_route(edit self, take route: Route) {
+  for part in [route.source, route.destination, route.depth] {
+    @parameters[part].route = @routes.size
+  }
+
+  @routes.push(route)
 }
 
 // How many steps there are from the lowest value to the highest.
@@ -85,11 +155,17 @@ pub fn Range.value_of(self, code: u16) -> Int { Int(@low) + @step_of(code) }
 
 pub fn Range.code_of(self, value: i32) -> u16 {
   require @low <= value <= @high
+  claim result <= @mask, @value_of(result) == value
 
   (@low_code +% u16(Int(value) - @low)) & @mask
 }
 
 pub fn Choice.code_of(self, name: Str) -> u8? {
+  claim (result is none) == every option in @options { option.name != name }
+  claim if result is some(code) {
+    any option in @options { option.name == name and option.code == code }
+  }
+
   @options.first_where(option => option.name == name)?.code
 }
 

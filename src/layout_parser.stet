@@ -4,6 +4,7 @@ import ./dump
 import ./field { Field }
 import ./layout {
   Choice, Condition, Destination, Layout, NameField, Option, Parameter, Range, Route, Values,
+  are_distinct,
 }
 import ./lookup { Lookup }
 import ./words { Words, mistake, parse_name, parse_number }
@@ -49,7 +50,7 @@ fn read_model(edit line: Words) -> Draft {
   id = line.number("an id", 0, 127)
   line.keyword("size")
   preset_size = line.number("a size", 1, dump.max_preset_size)
-  Draft { layout: Layout { model, id, preset_size } }
+  Draft { layout: Layout(model, id, preset_size) }
 }
 
 fn Draft.add_line(edit self, edit line: Words) {
@@ -72,7 +73,7 @@ fn Draft.add_name(edit self, edit line: Words) {
   line.keyword("length")
   length = line.number("a length", 1, @layout.preset_size - at)
   @take_bits(List.filled_by(8 * length, i => 8 * at + i), "the name")
-  @layout.name = NameField { at, length }
+  @layout.set_name(NameField { at, length })
 }
 
 fn Draft.add_parameter(
@@ -121,17 +122,14 @@ fn Draft.add_substitute(edit self, edit line: Words) {
     fail mistake(no_substitute)
   }
 
-  if edit @layout.parameters[position].values is :choice(choice) {
-    foreign = line.name("another model's option")
-    if choice.code_of(foreign) is not none { fail mistake("{name} has {foreign} itself") }
-    if choice.substitutes.has(foreign) { fail mistake("{foreign} already has a substitute") }
+  :choice(choice) = @layout.parameters[position].values else fail mistake("{name} isn't a choice")
+  foreign = line.name("another model's option")
+  if choice.code_of(foreign) is not none { fail mistake("{name} has {foreign} itself") }
+  if choice.substitutes.has(foreign) { fail mistake("{foreign} already has a substitute") }
 
-    line.keyword("->")
-    code = read_option(edit line, choice)
-    choice.substitutes[foreign] = code
-  } else {
-    fail mistake("{name} isn't a choice")
-  }
+  line.keyword("->")
+  code = read_option(edit line, choice)
+  @layout.add_substitute(position, foreign, code)
 }
 
 // Reads NAME, and ties together NAME.source, NAME.destination and NAME.depth.
@@ -146,10 +144,9 @@ fn Draft.add_route(edit self, edit line: Words) {
   for each_destination in reachable { @modulated.add(each_destination.parameter) }
   for part in [source, destination, depth] {
     if @modulated.has(part) { fail mistake(modulated_part) }
-    @layout.parameters[part].route = @layout.routes.size
   }
 
-  @layout.routes.push(Route { name, source, destination, depth, reachable })
+  @layout.add_route(Route { name, source, destination, depth, reachable })
 }
 
 // A destination that the target lacks falls to the neutral option, which switches its route off.
@@ -211,6 +208,8 @@ fn read_field(edit line: Words, preset_size: Size) -> Field {
 
 // Reads LOW..HIGH, and perhaps `bias N`.
 fn read_range(edit line: Words, place: Field) -> Values {
+  claim if succeeds { result.fit(place) }
+
   word = line.next("a range")
   (low_text, some(high_text)) =
     word.cut_text("..") else fail mistake("expected a range such as 0..127, but found `{word}`")
@@ -232,11 +231,14 @@ fn read_range(edit line: Words, place: Field) -> Values {
 
 // Reads [NAME NAME=CODE …]. An option with no code gets the one after the option before it.
 fn read_options(edit line: Words, place: Field) -> Values {
+  claim if succeeds { result.fit(place) }
+
   if place.width > 8 { fail mistake("a choice is at most 8 bits wide") }
 
   line.keyword("[")
   var options = List<Option>(), code = 0
   while not line.accept("]") {
+    invariant are_distinct(options), every option in options { option.code <= place.mask() }
     decreases line.remaining()
 
     word = line.next("an option or `]`")
@@ -260,6 +262,8 @@ fn read_options(edit line: Words, place: Field) -> Values {
 
 // Reads one of a parameter's values, and returns its code.
 fn read_code(edit line: Words, values: Values) -> u16 {
+  claim if succeeds { values.include(result) }
+
   match values {
     :number(range) => range.code_of(i32(line.number("a value", range.low, range.high)))
     :choice(choice) => read_option(edit line, choice)

@@ -42,15 +42,9 @@ test "a layout with each kind of field" {
   var limits = Limits()
   limits.allow_run(cutoff.field, 0, 1000)
   limits.allow_codes(wave.field, [0, 5, 6])
-  expect parsed == Layout {
-    model: "Wren",
-    id: 7,
-    preset_size: 8,
-    name,
-    parameters: [cutoff, wave],
-    positions,
-    limits,
-  }
+  expect (parsed.model, parsed.id, parsed.preset_size, parsed.name) == ("Wren", 7, 8, name)
+  expect parsed.parameters == [cutoff, wave] and parsed.routes.is_empty()
+  expect parsed.positions == positions and parsed.limits == limits
 }
 
 fn default_code(line: Str) -> u16 { parse_lines(line).parameters[0].default_code }
