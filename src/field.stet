@@ -16,10 +16,8 @@ pub inline fn Field.mask(self) -> u16 { u16(0xffff) >> (16 - @width) }
 
 // The position of each of the field's bits in the preset, as 8 * byte + bit.
 pub fn Field.bits(self) -> List<Int> {
-  claim every byte: Size {
-    every bit in 0..8 {
-      if has_bit(@bits_in(byte), bit) { result.has(8 * byte + bit) }
-    }
+  claim every position: Int {
+    if @has_bit_at(position) { result.has(position) }
   }
 
   List.filled_by(@width, i => {
@@ -55,7 +53,17 @@ pub spec fn Field.bits_in(self, byte: Int) -> u8 {
   if byte == @low_byte { u8.wrap(word) } else if byte == @high_byte { u8(word >> 8) } else { 0 }
 }
 
+pub spec fn Field.is_below(self, size: Int) -> Bool { @low_byte < size and @high_byte < size }
+
+pub spec fn Field.has_bit_at(self, position: Int) -> Bool {
+  opaque
+
+  position >= 0 and has_bit(@bits_in(position / 8), position % 8)
+}
+
 pub spec fn Field.is_apart_from(self, other: Field) -> Bool {
+  opaque
+
   @bits_in(other.low_byte) & other.bits_in(other.low_byte) == 0
     and @bits_in(other.high_byte) & other.bits_in(other.high_byte) == 0
 }

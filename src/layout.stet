@@ -19,11 +19,29 @@ pub type Layout {
   claim every i in 0..@parameters.size { @parameters[i].is_sound() }
   claim every i in 0..@parameters.size { @positions.get(@parameters[i].name) == i }
   claim every name, i in @positions { i < @parameters.size and @parameters[i].name == name }
+  // The name and the fields are inside the preset, and no two of them share a bit.
+  claim @name.at + @name.length <= @preset_size
+  claim every i in 0..@parameters.size {
+    @parameters[i].field.is_below(@preset_size) and @name.is_apart_from(@parameters[i].field)
+  }
+  claim are_apart(@parameters)
+  // A condition names an earlier parameter.
+  claim every i in 0..@parameters.size {
+    if @parameters[i].condition is some(condition) {
+      condition.choice < i and @parameters[condition.choice].field.is_narrow()
+    }
+  }
   // The limits pass a preset exactly when each of its codes stands for a value.
   claim every preset: List<u8> { @limits.pass(preset) == are_allowed(@parameters, preset) }
 
 // The bytes of a preset's name, which is padded with spaces.
 pub data NameField { at: PresetSize, length: PresetSize }
+
+pub spec fn NameField.covers(self, byte: Int) -> Bool { @at <= byte < @at + @length }
+
+pub spec fn NameField.is_apart_from(self, field: Field) -> Bool {
+  not @covers(field.low_byte) and not @covers(field.high_byte)
+}
 
 pub data Parameter {
   name: Text,
@@ -71,6 +89,14 @@ pub spec fn are_allowed(parameters: [Parameter], preset: [u8]) -> Bool {
   }
 }
 
+pub spec fn are_apart(parameters: [Parameter]) -> Bool {
+  every i in 0..parameters.size {
+    every j in 0..parameters.size {
+      i == j or parameters[i].field.is_apart_from(parameters[j].field)
+    }
+  }
+}
+
 pub spec fn Values.include(self, code: u16) -> Bool {
   match self {
     :number(range) => code <= range.mask and range.value_of(code) <= range.high
@@ -115,10 +141,25 @@ pub fn Layout.header(self, index: PresetCount, count: PresetCount) -> Header {
   Header { model: @id, preset_size: @preset_size, index, count }
 }
 
-pub fn Layout.set_name(edit self, name: NameField) { @name = name }
+pub fn Layout.set_name(edit self, name: NameField) {
+  proved require name.at + name.length <= @preset_size
+  proved require every i in 0..@parameters.size { name.is_apart_from(@parameters[i].field) }
+
+  @name = name
+}
+
+pub spec fn Layout.has_room_for(self, field: Field) -> Bool {
+  field.is_below(@preset_size) and @name.is_apart_from(field) and every i in 0..@parameters.size {
+    field.is_apart_from(@parameters[i].field) and @parameters[i].field.is_apart_from(field)
+  }
+}
 
 pub fn Layout.add(edit self, take parameter: Parameter) {
   proved require parameter.is_sound(), not @positions.has(parameter.name)
+  proved require @has_room_for(parameter.field)
+  proved require if parameter.condition is some(condition) {
+    condition.choice < @parameters.size and @parameters[condition.choice].field.is_narrow()
+  }
 
   match parameter.values {
     :number(range) => @limits.allow_run(parameter.field, range.low_code, range.span())

@@ -42,6 +42,14 @@ type Draft {
   owners: Map<Int, Text> = Map(),  // of the bits that are taken
   modulated: Set<Size> = Set(),    // the parameters that some route can move
 }
+  claim every position in 8 * @layout.name.at..8 * (@layout.name.at + @layout.name.length) {
+    @owners.has(position)
+  }
+  claim every i in 0..@layout.parameters.size {
+    every position: Int {
+      if @layout.parameters[i].field.has_bit_at(position) { @owners.has(position) }
+    }
+  }
 
 fn read_model(edit line: Words) -> Draft {
   line.keyword("model")
@@ -72,7 +80,21 @@ fn Draft.add_name(edit self, edit line: Words) {
   at = line.number("a byte", 0, @layout.preset_size - 1)
   line.keyword("length")
   length = line.number("a length", 1, @layout.preset_size - at)
-  @take_bits(List.filled_by(8 * length, i => 8 * at + i), "the name")
+  bits = List.filled_by(8 * length, i => 8 * at + i)
+  prove every position in 8 * at..8 * (at + length) { bits.has(position) } by {
+    prove bits[position - 8 * at] == position
+  }
+
+  @take_bits(bits, "the name")
+  prove every i in 0..@layout.parameters.size {
+    NameField { at, length }.is_apart_from(@layout.parameters[i].field)
+  } by {
+    spec other = @layout.parameters[i].field
+    field.first_bits(other)
+    prove not bits.has(8 * other.low_byte + other.shift)
+    prove other.high_byte == other.low_byte or not bits.has(8 * other.high_byte)
+  }
+
   @layout.set_name(NameField { at, length })
 }
 
@@ -86,6 +108,17 @@ fn Draft.add_parameter(
 
   place = read_field(edit line, @layout.preset_size)
   @take_bits(place.bits(), name)
+  prove @layout.has_room_for(place) by {
+    field.first_bits(place)
+    prove every i in 0..@layout.parameters.size {
+      place.is_apart_from(@layout.parameters[i].field)
+        and @layout.parameters[i].field.is_apart_from(place)
+    } by {
+      field.no_common_bit(place, @layout.parameters[i].field)
+      field.no_common_bit(@layout.parameters[i].field, place)
+    }
+  }
+
   values = read_values(edit line, place)
   is_default_neutral = line.accept("neutral")
   if not is_default_neutral { line.keyword("default") }
@@ -173,6 +206,15 @@ fn Draft.position_of(self, name: Str) -> Size {
 }
 
 fn Draft.take_bits(edit self, bits: [Int], owner: Str) {
+  claim identical(@layout, old @layout)
+  claim if succeeds {
+    every bit in bits { @owners.has(bit) and not (old @owners).has(bit) }
+  }
+
+  claim every bit: Int {
+    if (old @owners).has(bit) { @owners.has(bit) }
+  }
+
   for bit in bits {
     if @owners.get(bit) is some(other) {
       fail mistake("{owner} overlaps {other} in byte {bit / 8}")
@@ -184,6 +226,8 @@ fn Draft.take_bits(edit self, bits: [Int], owner: Str) {
 
 // Reads BYTE:WIDTH or BYTE.BIT:WIDTH, and perhaps `big-endian`.
 fn read_field(edit line: Words, preset_size: Size) -> Field {
+  claim if succeeds { result.is_below(preset_size) }
+
   word = line.next("a place")
   (start, some(width_text)) =
     word.cut(':') else fail mistake("expected a place such as 12:7 or 12.4:3, but found `{word}`")

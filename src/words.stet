@@ -42,6 +42,8 @@ pub fn Words.keyword(edit self, keyword: Str) {
 pub fn Words.name(edit self, wanted: Str) -> Text { parse_name(@next(wanted)) }
 
 pub fn Words.number(edit self, wanted: Str, low: Int, high: Int) -> Int {
+  claim if succeeds { low <= result <= high }
+
   parse_number(@next(wanted), wanted, low, high)
 }
 
@@ -58,6 +60,8 @@ pub fn parse_name(word: Str) -> Text {
 }
 
 pub fn parse_number(word: Str, wanted: Str, low: Int, high: Int) -> Int {
+  claim if succeeds { low <= result <= high }
+
   if word.to_int() is some(number) and low <= number <= high { return number }
   fail mistake("expected {wanted} from {low} to {high}, but found `{word}`")
 }

@@ -50,6 +50,45 @@ pub proof fn same_code_same_bytes(written: Field, before: [u8], after: [u8]) {
   }
 }
 
+// A field has a bit in each of its bytes.
+pub proof fn first_bits(field: Field) {
+  claim field.has_bit_at(8 * field.low_byte + field.shift)
+  claim field.high_byte == field.low_byte or field.has_bit_at(8 * field.high_byte)
+}
+
+pub proof fn no_common_bit(field: Field, other: Field) {
+  require every position: Int {
+    not (field.has_bit_at(position) and other.has_bit_at(position))
+  }
+
+  claim field.is_apart_from(other)
+
+  no_common_bit_in(field, other, other.low_byte)
+  no_common_bit_in(field, other, other.high_byte)
+}
+
+proof fn no_common_bit_in(field: Field, other: Field, byte: Size) {
+  require every position: Int {
+    not (field.has_bit_at(position) and other.has_bit_at(position))
+  }
+
+  claim field.bits_in(byte) & other.bits_in(byte) == 0
+
+  prove every bit in 0..8 {
+    not (has_bit(field.bits_in(byte), bit) and has_bit(other.bits_in(byte), bit))
+  } by {
+    prove not (field.has_bit_at(8 * byte + bit) and other.has_bit_at(8 * byte + bit))
+  }
+
+  masks_are_apart(field.bits_in(byte), other.bits_in(byte))
+}
+
+proof fn masks_are_apart(a: u8, b: u8) {
+  require every bit in 0..8 { not (has_bit(a, bit) and has_bit(b, bit)) }
+
+  claim a & b == 0 by bits
+}
+
 proof fn apart_bits_stay(before: u8, after: u8, written: u8, other: u8) {
   require agree_in(before, after, ~written), written & other == 0
 
