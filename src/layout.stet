@@ -31,6 +31,19 @@ pub type Layout {
       condition.choice < i and @parameters[condition.choice].field.is_narrow()
     }
   }
+  // A route and its parts know each other, and it moves no part of a route.
+  claim every r in 0..@routes.size { @routes[r].fits(@parameters) }
+  claim every r in 0..@routes.size {
+    @parameters[@routes[r].source].route == r
+      and @parameters[@routes[r].destination].route == r
+      and @parameters[@routes[r].depth].route == r
+  }
+  claim every i in 0..@parameters.size {
+    if @parameters[i].route is some(r) { r < @routes.size and @routes[r].has_part(i) }
+  }
+  claim every r in 0..@routes.size {
+    every moved in @routes[r].reachable { @parameters[moved.parameter].route is none }
+  }
   // The limits pass a preset exactly when each of its codes stands for a value.
   claim every preset: List<u8> { @limits.pass(preset) == are_allowed(@parameters, preset) }
 
@@ -68,6 +81,36 @@ pub data Route {
 // A code of a route's destination, and the position of the parameter that it moves.
 pub data Destination { code: u8, parameter: Size }
 
+pub spec fn Route.has_part(self, index: Int) -> Bool {
+  index == @source or index == @destination or index == @depth
+}
+
+// Whether the route's parts have its name, and `reachable` is what its destination's options name.
+pub spec fn Route.fits(self, parameters: [Parameter]) -> Bool {
+  @source < parameters.size
+    and @destination < parameters.size
+    and @depth < parameters.size
+    and parameters[@source].name == "{@name}.source"
+    and parameters[@destination].name == "{@name}.destination"
+    and parameters[@depth].name == "{@name}.depth"
+    and parameters[@destination].reaches(@reachable, parameters)
+}
+
+// Whether this is fit to be a route's destination, and its options that aren't neutral are these.
+pub spec fn Parameter.reaches(self, reachable: [Destination], parameters: [Parameter]) -> Bool {
+  @is_default_neutral
+    and @values is :choice(choice)
+    and choice.substitutes.is_empty()
+    and (every moved in reachable {
+      moved.parameter < parameters.size
+        and moved.code != @default_code
+        and choice.has(parameters[moved.parameter].name, moved.code)
+    })
+    and every option in choice.options {
+      option.code == @default_code or any moved in reachable { moved.code == option.code }
+    }
+}
+
 pub type Values = number(Range) | choice(Choice)
 
 // The codes count up from `low_code`, and wrap at the field's width. That covers unsigned, biased
@@ -81,6 +124,10 @@ pub data Choice {
 }
 
 pub data Option { name: Text, code: u8 }
+
+pub spec fn Choice.has(self, name: Str, code: u16) -> Bool {
+  any option in @options { option.name == name and option.code == code }
+}
 
 // Whether each parameter's code in this preset stands for one of its values.
 pub spec fn are_allowed(parameters: [Parameter], preset: [u8]) -> Bool {
@@ -155,7 +202,7 @@ pub spec fn Layout.has_room_for(self, field: Field) -> Bool {
 }
 
 pub fn Layout.add(edit self, take parameter: Parameter) {
-  proved require parameter.is_sound(), not @positions.has(parameter.name)
+  proved require parameter.is_sound(), not @positions.has(parameter.name), parameter.route is none
   proved require @has_room_for(parameter.field)
   proved require if parameter.condition is some(condition) {
     condition.choice < @parameters.size and @parameters[condition.choice].field.is_narrow()
@@ -174,15 +221,28 @@ pub fn Layout.add(edit self, take parameter: Parameter) {
 // Has a choice use this code for another model's option.
 pub fn Layout.add_substitute(edit self, position: Size, foreign: Str, code: u8) {
   proved require position < @parameters.size, @parameters[position].values.include(code)
+  proved require every route in @routes { route.destination != position }
 
   if edit @parameters[position].values is :choice(choice) { choice.substitutes[foreign] = code }
 }
 
 pub fn Layout.add_route(edit self, take route: Route) {
-  for part in [route.source, route.destination, route.depth] {
-    @parameters[part].route = @routes.size
+  proved require route.fits(@parameters)
+  proved require every i in 0..@parameters.size {
+    if route.has_part(i) { @parameters[i].route is none }
   }
 
+  proved require every moved in route.reachable {
+    @parameters[moved.parameter].route is none and not route.has_part(moved.parameter)
+  }
+
+  proved require every other in @routes {
+    every moved in other.reachable { not route.has_part(moved.parameter) }
+  }
+
+  @parameters[route.source].route = @routes.size
+  @parameters[route.destination].route = @routes.size
+  @parameters[route.depth].route = @routes.size
   @routes.push(route)
 }
 
@@ -203,9 +263,7 @@ pub fn Range.code_of(self, value: i32) -> u16 {
 
 pub fn Choice.code_of(self, name: Str) -> u8? {
   claim (result is none) == every option in @options { option.name != name }
-  claim if result is some(code) {
-    any option in @options { option.name == name and option.code == code }
-  }
+  claim if result is some(code) { @has(name, code) }
 
   @options.first_where(option => option.name == name)?.code
 }

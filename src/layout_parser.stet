@@ -50,6 +50,9 @@ type Draft {
       if @layout.parameters[i].field.has_bit_at(position) { @owners.has(position) }
     }
   }
+  claim every route in @layout.routes {
+    every moved in route.reachable { @modulated.has(moved.parameter) }
+  }
 
 fn read_model(edit line: Words) -> Draft {
   line.keyword("model")
@@ -171,13 +174,14 @@ fn Draft.add_route(edit self, edit line: Words) {
   source = @position_of("{name}.source")
   destination = @position_of("{name}.destination")
   depth = @position_of("{name}.depth")
-  if @layout.parameters[source].route is not none { fail mistake("{name} is declared twice") }
+  parts = [source, destination, depth]
+  if parts.any(part => @layout.parameters[part].route is not none) {
+    fail mistake("{name} is declared twice")
+  }
 
   reachable = @destinations_of(@layout.parameters[destination])
-  for each_destination in reachable { @modulated.add(each_destination.parameter) }
-  for part in [source, destination, depth] {
-    if @modulated.has(part) { fail mistake(modulated_part) }
-  }
+  @modulated.extend(reachable.map(moved => moved.parameter))
+  if parts.any(part => @modulated.has(part)) { fail mistake(modulated_part) }
 
   @layout.add_route(Route { name, source, destination, depth, reachable })
 }
@@ -185,6 +189,11 @@ fn Draft.add_route(edit self, edit line: Words) {
 // A destination that the target lacks falls to the neutral option, which switches its route off.
 // So there has to be one, and no substitute may come before it.
 fn Draft.destinations_of(self, parameter: Parameter) -> List<Destination> {
+  claim if succeeds { parameter.reaches(result, @layout.parameters) }
+  claim if succeeds {
+    every moved in result { @layout.parameters[moved.parameter].route is none }
+  }
+
   :choice(choice) = parameter.values else fail mistake("{parameter.name} isn't a choice")
   if not parameter.is_default_neutral { fail mistake("{parameter.name} needs a neutral option") }
   if not choice.substitutes.is_empty() { fail mistake(no_substitute) }
@@ -202,6 +211,10 @@ fn Draft.destinations_of(self, parameter: Parameter) -> List<Destination> {
 }
 
 fn Draft.position_of(self, name: Str) -> Size {
+  claim if succeeds {
+    result < @layout.parameters.size and @layout.parameters[result].name == name
+  }
+
   @layout.positions.get(name) else fail mistake("no parameter above this line is named `{name}`")
 }
 
