@@ -2,8 +2,8 @@
 
 import ./batch { Batch }
 import ./dump { Header, PresetCount, PresetSize }
-import ./lanes { LaneSet, first_lanes, has_lane, lane_count }
-import ./layout { Layout }
+import ./lanes { LaneSet, column, first_lanes, has_lane, lane_count }
+import ./layout { Layout, spare_bytes_are_ignored }
 
 // The dumps from `start` up to `end` in a bank of `count`, which `bytes` should begin with. Only
 // `load` gets at them, and it checks each one, so no other code sees a damaged dump.
@@ -13,6 +13,26 @@ pub type Run {
   pub readonly start: PresetCount,
   pub readonly end: PresetCount,
   pub readonly count: PresetCount,
+} where start <= end <= count
+
+pub spec fn Run.contents(self) -> [u8] { @bytes }
+
+// The dump at this index of the bank.
+pub spec fn Run.dump(self, index: Int) -> [u8] {
+  dump.dump_at(@bytes, index - @start, @layout.preset_size)
+}
+
+pub spec fn Run.is_sound_at(self, index: PresetCount) -> Bool {
+  is_sound(@layout, @dump(index), index, @count)
+}
+
+// Whether these bytes are an intact dump for this place in a bank, and have only values that the
+// layout allows.
+pub spec fn is_sound(layout: Layout, bytes: [u8], index: PresetCount, count: PresetCount) -> Bool {
+  opaque
+
+  dump.is_intact(bytes, layout.header(index, count))
+    and layout.allows(dump.preset_in(bytes, layout.preset_size))
 }
 
 pub fn Run.new(
@@ -86,10 +106,31 @@ fn verify_frame(bytes: [u8], position: PresetCount, expected: Header) fails BadB
 
 // Unpacks and checks the presets from `first` on, as many as a batch holds.
 pub fn Run.load(self, first: PresetCount, edit presets: Batch) fails BadBank {
+  require @start <= first < @end
+  spec size = min(@end - first, lane_count)
+  claim succeeds == every index in first..first + size { @is_sound_at(index) }
+  claim if succeeds {
+    presets.size == size and every lane in 0..size {
+      dump.carries(@dump(first + lane), @layout.preset_size, column(presets.rows, lane))
+    }
+  }
+
   dumps = @bytes[(first - @start) * dump.total_size(@layout.preset_size)..]
   is_intact = presets.load(dumps, @layout.header(first, @count), min(@end - first, lane_count))
   invalid = @layout.limits.broken_lanes(presets.rows) & presets.lanes()
+  prove every lane in 0..size {
+    dump.dump_at(dumps, lane, @layout.preset_size) == @dump(first + lane)
+  }
+
+  prove every lane in 0..size {
+    if is_intact { @is_sound_at(first + lane) == not has_bit(invalid, lane) }
+  } by {
+    spare_bytes_are_ignored(@layout, @dump(first + lane), column(presets.rows, lane))
+  }
+
   if is_intact and invalid == 0 { return }
+
+  prove any lane in 0..size { not @is_sound_at(first + lane) }
 
   // The vector code only says that something is wrong. The plain code says what.
   for index in @start..@end {
@@ -100,8 +141,14 @@ pub fn Run.load(self, first: PresetCount, edit presets: Batch) fails BadBank {
 }
 
 pub fn Run.verify(self) fails BadBank {
+  claim succeeds == every index in @start..@end { @is_sound_at(index) }
+
   var presets = Batch(@layout)
-  for first in @start..@end by lane_count { @load(first, edit presets) }
+  for first in @start..@end by lane_count {
+    invariant every index in @start..min(first, @end) { @is_sound_at(index) }
+
+    @load(first, edit presets)
+  }
 }
 
 // Names the first parameter that's wrong in any of the first 32 presets, or else in the others.

@@ -1,6 +1,6 @@
 // Up to 64 presets of one model, unpacked and side by side.
 
-import ./dump { Header, PresetSize }
+import ./dump { Header, PresetSize, carries, dump_at }
 import ./frames
 import ./lanes { LaneSet, Row, column, first_lanes, lane_count, zero_row }
 import ./layout { Layout }
@@ -33,6 +33,13 @@ pub fn Batch.lanes(self) -> LaneSet { first_lanes(@size) }
 pub fn Batch.load(edit self, dumps: [u8], first: Header, count: Size) -> Bool {
   require count <= lane_count, first.index + count <= first.count
   require @packed.size == dump.total_size(first.preset_size)
+  require @rows.size == first.preset_size.round_up(7)
+  claim @size == count
+  claim if result {
+    every lane in 0..count {
+      carries(dump_at(dumps, lane, first.preset_size), first.preset_size, column(@rows, lane))
+    }
+  }
 
   claim result == every lane in 0..count { dump.has_dump(dumps, lane, first.after(lane)) }
 
@@ -60,6 +67,11 @@ pub fn Batch.write_dumps(edit self, first: Header, edit out: [u8]) {
 
   require @rows.size == first.preset_size.round_up(7)
   claim every lane in 0..@size { dump.has_dump(out, lane, first.after(lane)) }
+  claim every lane in 0..@size {
+    carries(dump_at(out, lane, first.preset_size), first.preset_size, column(@rows, lane))
+  }
+
+  claim @size == old @size, @rows == old @rows
 
   septets.pack(@rows, edit @packed[dump.header_size..])
   frames.seal(edit @packed, first)

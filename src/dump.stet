@@ -69,9 +69,37 @@ pub spec fn is_intact(bytes: [u8], header: Header) -> Bool {
 
 // Whether an intact dump with this header is at this position among the dumps in `bytes`.
 pub spec fn has_dump(bytes: [u8], position: Int, header: Header) -> Bool {
-  size = total_size(header.preset_size)
+  is_intact(dump_at(bytes, position, header.preset_size), header)
+}
+
+// The bytes at this position among dumps of presets of this size.
+pub spec fn dump_at(bytes: [u8], position: Int, preset_size: PresetSize) -> [u8] {
+  size = total_size(preset_size)
   at = position * size
-  0 <= at and at + size <= bytes.size and is_intact(bytes[at..][..size], header)
+  if 0 <= at and at + size <= bytes.size { bytes[at..][..size] } else { [] }
+}
+
+// The preset that a dump's payload stands for.
+pub spec fn preset_in(bytes: [u8], size: PresetSize) -> [u8] {
+  range_list(0, size).map(at => unpacked_byte(bytes, at))
+}
+
+pub spec fn unpacked_byte(bytes: [u8], at: Int) -> u8 {
+  group = header_size + at / 7 * 8
+  joined(bytes.get(group) else 0, bytes.get(group + 1 + at % 7) else 0, at % 7)
+}
+
+// The byte that a group's first septet and its septet for byte `i` stand for.
+pub spec fn joined(tops: u8, low: u8, i: Int) -> u8 {
+  (low & 0x7f) | (if has_bit(tops, i) { 0x80 } else { 0 })
+}
+
+// Whether `preset` is this dump's, filled out to whole groups with the top bits that it has to
+// spare.
+pub spec fn carries(bytes: [u8], size: PresetSize, preset: [u8]) -> Bool {
+  preset.size == size.round_up(7)
+    and (every at in 0..size { preset[at] == unpacked_byte(bytes, at) })
+    and every at in size..preset.size { preset[at] >> 7 == unpacked_byte(bytes, at) >> 7 }
 }
 
 // Checks the dump that `bytes` starts with, and returns its header.

@@ -136,6 +136,20 @@ pub spec fn are_allowed(parameters: [Parameter], preset: [u8]) -> Bool {
   }
 }
 
+pub spec fn Layout.allows(self, preset: [u8]) -> Bool { are_allowed(@parameters, preset) }
+
+// The bytes after a preset's end don't matter.
+pub proof fn spare_bytes_are_ignored(layout: Layout, bytes: [u8], preset: [u8]) {
+  require dump.carries(bytes, layout.preset_size, preset)
+
+  claim every i in 0..layout.parameters.size {
+    layout.parameters[i].field.code_in(preset)
+      == layout.parameters[i].field.code_in(dump.preset_in(bytes, layout.preset_size))
+  }
+
+  claim layout.allows(preset) == layout.allows(dump.preset_in(bytes, layout.preset_size))
+}
+
 pub spec fn are_apart(parameters: [Parameter]) -> Bool {
   every i in 0..parameters.size {
     every j in 0..parameters.size {

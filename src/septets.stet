@@ -5,15 +5,11 @@
 //
 // Groups are read and written whole, so a short last one reaches up to six rows past the payload.
 
+import ./dump { joined }
 import ./lanes { Row, lane_count, row_of, zero_row }
 
 // Returns zeroed rows for presets of this size, rounded up to whole groups.
 pub fn blank_rows(preset_size: Size) -> List<Row> { List.filled(preset_size.round_up(7), zero_row) }
-
-// The byte that a group's first septet and its septet for byte `i` stand for.
-pub spec fn joined(tops: u8, low: u8, i: Int) -> u8 {
-  (low & 0x7f) | (if has_bit(tops, i) { 0x80 } else { 0 })
-}
 
 // Whether each lane of `rows` has the bytes that its payload stands for, in the first `count` rows.
 pub spec fn is_packing(payload: [Row], rows: [Row], count: Int) -> Bool {
