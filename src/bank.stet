@@ -15,8 +15,6 @@ pub type Run {
   pub readonly count: PresetCount,
 } where start <= end <= count
 
-pub spec fn Run.contents(self) -> [u8] { @bytes }
-
 // The dump at this index of the bank.
 pub spec fn Run.dump(self, index: Int) -> [u8] {
   dump.dump_at(@bytes, index - @start, @layout.preset_size)
@@ -35,6 +33,32 @@ pub spec fn is_sound(layout: Layout, bytes: [u8], index: PresetCount, count: Pre
     and layout.allows(dump.preset_in(bytes, layout.preset_size))
 }
 
+// Whether this file has a sound dump at each of these indexes, in a bank of `count`.
+pub spec fn are_sound(
+  layout: Layout,
+  file: [u8],
+  start: Int,
+  end: Int,
+  count: PresetCount,
+) -> Bool {
+  0 <= start and end <= count and every index in start..end {
+    is_sound(layout, dump.dump_at(file, index, layout.preset_size), index, count)
+  }
+}
+
+// Whether a file is exactly `count` sound dumps, in order.
+pub spec fn is_bank(layout: Layout, file: [u8], count: PresetCount) -> Bool {
+  file.size == count * dump.total_size(layout.preset_size)
+    and are_sound(layout, file, 0, count, count)
+}
+
+// Whether the run's dumps are the ones that this file has at their places.
+pub spec fn Run.is_from(self, file: [u8]) -> Bool {
+  every index in @start..@end {
+    @dump(index) == dump.dump_at(file, index, @layout.preset_size)
+  }
+}
+
 pub fn Run.new(
   layout: read Layout,
   bytes: [u8],
@@ -42,6 +66,18 @@ pub fn Run.new(
   end: PresetCount,
   count: PresetCount,
 ) -> Run {
+  claim identical(result.layout, layout),
+    result.start == start,
+    result.end == end,
+    result.count == count
+  claim every file: List<u8> {
+    stride = dump.total_size(layout.preset_size)
+    rest = file[min(start * stride, file.size)..]
+    if bytes.is_prefix_of(rest) and bytes.size >= min(rest.size, (end - start) * stride) {
+      result.is_from(file)
+    }
+  }
+
   Run { layout, bytes, start, end, count }
 }
 
@@ -81,10 +117,13 @@ pub fn count_of(layout: Layout, bytes: [u8]) -> PresetCount fails BadBank {
   header.count
 }
 
-// Checks that nothing follows the last dump, in a bank of `size` bytes.
+// Checks that a bank of `size` bytes ends where its last dump does.
 pub fn verify_end(layout: Layout, count: PresetCount, size: Size) fails BadBank {
-  end = count * dump.total_size(layout.preset_size)
-  if size > end { fail :trailing_bytes(end) }
+  claim succeeds == (size == count * dump.total_size(layout.preset_size))
+
+  stride = dump.total_size(layout.preset_size)
+  if size < count * stride { fail :damaged(size / stride, :missing) }
+  if size > count * stride { fail :trailing_bytes(count * stride) }
 }
 
 // A bank is verified in shares of about 256 KB, and a share's frames before its values. That
@@ -165,4 +204,21 @@ fn invalid_code(layout: Layout, presets: Batch, first: PresetCount, invalid: Lan
   }
 
   panic("one of the parameters is invalid")
+}
+
+// Shares that follow each other leave no dump out.
+pub proof fn shares_cover(layout: Layout, file: [u8], count: PresetCount, share: Size) {
+  require share > 0
+  require every i in 0..count.ceil_div(share) {
+    are_sound(layout, file, i * share, min(i * share + share, count), count)
+  }
+
+  claim are_sound(layout, file, 0, count, count)
+
+  prove every index in 0..count {
+    is_sound(layout, dump.dump_at(file, index, layout.preset_size), index, count)
+  } by {
+    spec i = index / share
+    prove are_sound(layout, file, i * share, min(i * share + share, count), count)
+  }
 }
