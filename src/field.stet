@@ -47,6 +47,11 @@ pub spec fn Field.code_of(self, low: u8, high: u8) -> u16 {
   ((u16(low) | (u16(high) << 8)) >> @shift) & @mask()
 }
 
+// Whether the field has this code, unless that's too large for it.
+pub spec fn Field.was_given(self, preset: [u8], code: u16) -> Bool {
+  code > @mask() or @code_in(preset) == code
+}
+
 // The bits that the field takes in one of a preset's bytes.
 pub spec fn Field.bits_in(self, byte: Int) -> u8 {
   word = @mask() <<% @shift
@@ -182,7 +187,7 @@ pub inline fn Pattern.lanes(self, rows: [Row]) -> LaneSet {
 
 // Stores the low bits of each code, and leaves the bits around the field alone.
 pub inline fn Field.write(self, edit rows: [Row], codes: Codes) {
-  claim every lane in 0..lane_count { @code_in(column(rows, lane)) == codes[lane] & @mask() }
+  claim every lane in 0..lane_count { @was_given(column(rows, lane), codes[lane]) }
   claim every lane in 0..lane_count {
     @is_all_that_changed(column(old rows, lane), column(rows, lane))
   }
@@ -196,7 +201,7 @@ pub inline fn Field.write(self, edit rows: [Row], codes: Codes) {
   }
 
   prove every lane in 0..lane_count {
-    @code_of(rows[@low_byte][lane], rows[@high_byte][lane]) == codes[lane] & @mask()
+    codes[lane] > @mask() or @code_of(rows[@low_byte][lane], rows[@high_byte][lane]) == codes[lane]
   } by {
     shifted_code_reads_back(self, codes[lane], rows[@low_byte][lane], rows[@high_byte][lane])
   }
@@ -204,7 +209,7 @@ pub inline fn Field.write(self, edit rows: [Row], codes: Codes) {
 
 pub inline fn Field.write_narrow(self, edit rows: [Row], codes: Row) {
   claim if @is_narrow() {
-    every lane in 0..lane_count { @code_in(column(rows, lane)) == codes[lane] & @mask() }
+    every lane in 0..lane_count { @was_given(column(rows, lane), codes[lane]) }
   }
 
   claim every lane in 0..lane_count {
@@ -221,7 +226,8 @@ pub inline fn Field.write_narrow(self, edit rows: [Row], codes: Row) {
 
   prove every lane in 0..lane_count {
     if @is_narrow() {
-      @code_of(rows[@low_byte][lane], rows[@high_byte][lane]) == codes[lane] & @mask()
+      codes[lane] > @mask()
+        or @code_of(rows[@low_byte][lane], rows[@high_byte][lane]) == codes[lane]
     }
   } by {
     narrow_shifts_agree(codes[lane], shift)

@@ -165,6 +165,17 @@ pub spec fn Values.include(self, code: u16) -> Bool {
   }
 }
 
+// Whether two codes stand for the same number, or for options of the same name.
+pub spec fn are_same(values: Values, code: u16, others: Values, other_code: u16) -> Bool {
+  match (values, others) {
+    (:number(range), :number(other)) => range.value_of(code) == other.value_of(other_code)
+    (:choice(choice), :choice(other)) => any option in choice.options {
+      option.code == code and other.has(option.name, other_code)
+    }
+    else => false
+  }
+}
+
 // Whether each value has one code, which fits the field.
 pub spec fn Values.fit(self, field: Field) -> Bool {
   match self {
@@ -190,6 +201,10 @@ pub spec fn Parameter.is_sound(self) -> Bool {
   opaque
 
   @values.fit(@field) and @values.include(@default_code)
+}
+
+pub spec fn Parameter.is_neutral(self, code: u16) -> Bool {
+  @is_default_neutral and code == @default_code
 }
 
 // A layout with nothing in it yet.
@@ -282,6 +297,13 @@ pub fn Choice.code_of(self, name: Str) -> u8? {
   @options.first_where(option => option.name == name)?.code
 }
 
+pub fn Choice.name_of(self, code: u16) -> Str {
+  claim @has(result, code)
+
+  option = @options.first_where(option => option.code == code) else panic("the code is valid")
+  option.name
+}
+
 // Whether a code stands for one of the parameter's values.
 pub fn Parameter.allows(self, code: u16) -> Bool {
   match @values {
@@ -298,18 +320,6 @@ pub inline fn Parameter.neutral_lanes(self, rows: [Row]) -> LaneSet {
 pub fn Parameter.write_value(self, code: u16, edit out: Text) {
   match @values {
     :number(range) => out.add_int(range.value_of(code))
-    :choice(choice) => {
-      option =
-        choice.options.first_where(option => option.code == code) else panic("the code is valid")
-      out.add(option.name)
-    }
+    :choice(choice) => out.add(choice.name_of(code))
   }
-}
-
-pub fn Parameter.neutral_value(self) -> Text? {
-  if not @is_default_neutral { return none }
-
-  var value = ""
-  @write_value(@default_code, edit value)
-  value
 }

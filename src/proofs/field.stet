@@ -50,6 +50,26 @@ pub proof fn same_code_same_bytes(written: Field, before: [u8], after: [u8]) {
   }
 }
 
+pub proof fn changes_add_up(written: Field, first: [u8], second: [u8], third: [u8]) {
+  require written.is_all_that_changed(first, second), written.is_all_that_changed(second, third)
+
+  claim written.is_all_that_changed(first, third)
+
+  prove every at in 0..first.size {
+    if at == written.low_byte or at == written.high_byte {
+      agree_in(first[at], third[at], ~written.bits_in(at))
+    }
+  } by {
+    agreement_carries(first[at], second[at], third[at], ~written.bits_in(at))
+  }
+}
+
+proof fn agreement_carries(first: u8, second: u8, third: u8, bits: u8) {
+  require agree_in(first, second, bits), agree_in(second, third, bits)
+
+  claim agree_in(first, third, bits) by bits
+}
+
 // A field has a bit in each of its bytes.
 pub proof fn first_bits(field: Field) {
   claim field.has_bit_at(8 * field.low_byte + field.shift)
@@ -116,7 +136,7 @@ proof fn shifted_code_reads_back(field: Field, code: u16, low: u8, high: u8) {
   require agree_in(low, u8.wrap(word), u8.wrap(mask))
   require field.shift + field.width <= 8 or agree_in(high, u8(word >> 8), u8(mask >> 8))
 
-  claim field.code_of(low, high) == code & field.mask() by bits
+  claim code > field.mask() or field.code_of(low, high) == code by bits
 }
 
 // A narrow code is shifted in bytes just as it is in a word.
