@@ -207,6 +207,8 @@ pub spec fn Parameter.is_neutral(self, code: u16) -> Bool {
   @is_default_neutral and code == @default_code
 }
 
+pub spec fn Layout.has_named(self, parameter: Parameter) -> Bool { @positions.has(parameter.name) }
+
 // A layout with nothing in it yet.
 pub fn Layout.new(take model: Text, id: ModelId, preset_size: PresetSize) -> Layout {
   Layout { model, id, preset_size }

@@ -14,8 +14,42 @@ pub type Plan {
   pub readonly source_rules: Rules,
   pub readonly target_rules: Rules,
 }
+  claim every k in 0..@links.size { @links[k].joins(@source, @target) }
+  claim every k in 0..@links.size {
+    every j in 0..k { @links[j].pair.source < @links[k].pair.source }
+  }
+  // Each parameter has a link, unless the other model has none of its name.
+  claim every i in 0..@source.parameters.size {
+    if @target.has_named(@source.parameters[i]) {
+      any link in @links { link.pair.source == i }
+    } else {
+      @dropped.has(i)
+    }
+  }
+  claim every i in 0..@target.parameters.size {
+    @source.has_named(@target.parameters[i]) or @added.has(i)
+  }
+  claim every i in @dropped {
+    i < @source.parameters.size and not @target.has_named(@source.parameters[i])
+  }
+  claim every i in @added {
+    i < @target.parameters.size and not @source.has_named(@target.parameters[i])
+  }
+  claim @source.id != @target.id or @source == @target
 
 pub data Link { pair: Pair, conversion: Conversion }
+
+// Whether the link is between two parameters of the same name and role, and converts their values.
+pub spec fn Link.joins(self, source: Layout, target: Layout) -> Bool {
+  if @pair.source >= source.parameters.size or @pair.target >= target.parameters.size {
+    return false
+  }
+
+  (from, to) = (source.parameters[@pair.source], target.parameters[@pair.target])
+  from.name == to.name
+    and (from.route is none) == (to.route is none)
+    and @conversion.is_between(from, to)
+}
 
 // The positions of the same thing in the two layouts.
 pub data Pair { source: Size, target: Size }
@@ -31,10 +65,32 @@ pub fn Conflict.message(self) -> Text {
 }
 
 pub fn Plan.new(take source: Layout, take target: Layout) -> Plan fails Conflict {
+  claim if succeeds {
+    identical(result.source, old source) and identical(result.target, old target)
+  }
+
   if source.id == target.id and source != target { fail :same_id(source.id) }
 
   var links = List<Link>(), dropped = List<Size>(), added = List<Size>()
   for index, parameter in source.parameters {
+    invariant every k in 0..links.size {
+      links[k].joins(source, target) and links[k].pair.source < index
+    }
+
+    invariant every k in 0..links.size {
+      every j in 0..k { links[j].pair.source < links[k].pair.source }
+    }
+
+    invariant every i in 0..index {
+      if target.has_named(source.parameters[i]) {
+        any link in links { link.pair.source == i }
+      } else {
+        dropped.has(i)
+      }
+    }
+
+    invariant every i in dropped { i < index and not target.has_named(source.parameters[i]) }
+
     if target.positions.get(parameter.name) is some(position) {
       if (parameter.route is none) != (target.parameters[position].route is none) {
         fail :different_roles(parameter.name)
@@ -49,6 +105,9 @@ pub fn Plan.new(take source: Layout, take target: Layout) -> Plan fails Conflict
   }
 
   for index, parameter in target.parameters {
+    invariant every i in 0..index { source.has_named(target.parameters[i]) or added.has(i) }
+    invariant every i in added { i < index and not source.has_named(target.parameters[i]) }
+
     if not source.positions.has(parameter.name) { added.push(index) }
   }
 
