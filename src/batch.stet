@@ -19,6 +19,8 @@ pub fn share_of_work(preset_size: PresetSize) -> Size {
 }
 
 pub fn Batch.new(layout: Layout) -> Batch {
+  claim result.size == 0, result.rows.size == layout.preset_size.round_up(7)
+
   Batch {
     size: 0,
     rows: septets.blank_rows(layout.preset_size),

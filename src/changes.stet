@@ -71,7 +71,8 @@ pub fn Changes.new(plan: Plan) -> Changes {
 }
 
 // Returns the presets that have any change.
-pub simd fn Changes.find(edit self, plan: Plan, migration: Migration) -> LaneSet {
+pub simd fn Changes.find(edit self, migration: Migration) -> LaneSet {
+  plan = migration.plan
   @before.update(plan.source_rules, migration.before)
   @after.update(plan.target_rules, migration.after)
   was_active = @before.active
@@ -83,13 +84,13 @@ pub simd fn Changes.find(edit self, plan: Plan, migration: Migration) -> LaneSet
   // A lost route is one change, so its parts aren't listed as well.
   @listed.copy_from(was_active)
   for index, route in plan.source.routes {
-    by_cause = @lost_lanes(plan, migration, index)
+    by_cause = @lost_lanes(migration, index)
     @lanes[first_lost + cause_count * index..][..cause_count].copy_from(by_cause)
     lost = by_cause[0] | by_cause[1] | by_cause[2] | by_cause[3]
     for part in [route.source, route.destination, route.depth] { @listed[part] &= ~lost }
   }
 
-  @lanes[0] = cut_names(plan, migration)
+  @lanes[0] = cut_names(migration)
   for index, link in plan.links {
     (before, listed) = (was_active[link.pair.source], @listed[link.pair.source])
     (after, inexact) = (is_active[link.pair.target], migration.inexact[index])
@@ -102,7 +103,7 @@ pub simd fn Changes.find(edit self, plan: Plan, migration: Migration) -> LaneSet
   for i, index in plan.dropped { @lanes[first_dropped + i] = @listed[index] }
   for i, index in plan.added { @lanes[first_added + i] = is_active[index] }
 
-  used = migration.before.lanes()
+  used = migration.after.lanes()
   var changed: LaneSet = 0
   for edit lanes in @lanes {
     lanes &= used
@@ -114,15 +115,16 @@ pub simd fn Changes.find(edit self, plan: Plan, migration: Migration) -> LaneSet
 
 // Returns the same as `find`, but may leave the changes themselves unknown. On the way to a much
 // smaller model, a few of the parameters that it drops usually show that every preset has changed.
-pub simd fn Changes.find_any(edit self, plan: Plan, migration: Migration) -> LaneSet {
-  used = migration.before.lanes()
+pub simd fn Changes.find_any(edit self, migration: Migration) -> LaneSet {
+  plan = migration.plan
+  used = migration.after.lanes()
   var changed: LaneSet = 0
   for index in plan.dropped {
     changed |= activity.surely_active(plan.source, index, migration.before.rows) & used
     if changed == used { return used }
   }
 
-  @find(plan, migration)
+  @find(migration)
 }
 
 // Passes `visit` the number and the lanes of each change that happened, in order.
@@ -141,12 +143,8 @@ simd fn nonzero(sets: [LaneSet]) -> u64 {
 }
 
 // The lanes in which one of the source's routes is lost, for each cause in turn.
-inline fn Changes.lost_lanes(
-  self,
-  plan: Plan,
-  migration: Migration,
-  index: Size,
-) -> [LaneSet; cause_count] {
+inline fn Changes.lost_lanes(self, migration: Migration, index: Size) -> [LaneSet; cause_count] {
+  plan = migration.plan
   was_live = @before.active[plan.source.routes[index].depth]
   slot = plan.slots[index] else return [was_live, 0, 0, 0]
 
@@ -163,7 +161,8 @@ inline fn Changes.lost_lanes(
 }
 
 // The presets whose name is too long for the target.
-inline fn cut_names(plan: Plan, migration: Migration) -> LaneSet {
+inline fn cut_names(migration: Migration) -> LaneSet {
+  plan = migration.plan
   var cut: LaneSet = 0
   for i in plan.target.name.length..plan.source.name.length {
     row = migration.before.rows[plan.source.name.at + i]

@@ -21,7 +21,7 @@ pub type Output = file(Path) | stdout | nowhere
 
 // Calls `make` for each index up to `count`, with an empty buffer and a worker that `start` has
 // made for that core. Returns the sum of its results. If a call fails, a file is left as it was.
-pub fn run<W: Owned, E: Copy>(
+pub fn run<W, E: Copy>(
   count: Size,
   output: Output,
   start: concurrent fn() -> W,

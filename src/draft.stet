@@ -14,7 +14,7 @@ const progressed = tasks.Notify.new()
 
 // Like `conveyor.run`, for a file of `size` bytes. Every piece but the last has `piece_size` of
 // them, and `make` has to set them all.
-pub fn save<W: Owned, E: Copy>(
+pub fn save<W, E: Copy>(
   path: Path,
   size: Size,
   piece_size: Size,
@@ -76,7 +76,7 @@ fn finish(folder: OpenFile, file: OpenFile) fails FsError {
   }
 }
 
-fn fill<W: Owned, E: Copy>(
+fn fill<W, E: Copy>(
   path: Path,
   file: FileId,
   size: Size,

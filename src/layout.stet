@@ -1,7 +1,7 @@
 // What a designer says about one model: where each parameter is, and which values it may hold.
 
 import ./dump { Header, ModelId, PresetCount, PresetSize }
-import ./field { Field }
+import ./field { Field, byte_of }
 import ./lanes { LaneSet, Row }
 import ./limits { Limits }
 import ./lookup { Lookup }
@@ -49,6 +49,11 @@ pub type Layout {
 
 // The bytes of a preset's name, which is padded with spaces.
 pub data NameField { at: PresetSize, length: PresetSize }
+
+// One letter of a preset's name, which goes on in spaces.
+pub spec fn NameField.letter(self, preset: [u8], i: Int) -> u8 {
+  if i < @length { byte_of(preset, @at + i) } else { ' ' }
+}
 
 pub spec fn NameField.covers(self, byte: Int) -> Bool { @at <= byte < @at + @length }
 
@@ -196,6 +201,8 @@ pub spec fn are_distinct(options: [Option]) -> Bool {
     }
   }
 }
+
+pub spec fn Parameter.code_in(self, preset: [u8]) -> u16 { @field.code_in(preset) }
 
 pub spec fn Parameter.is_sound(self) -> Bool {
   opaque

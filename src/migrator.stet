@@ -22,12 +22,12 @@ pub fn save(plan: Plan, source: BankFile, path: Path, counts_changes: Bool) -> S
     path,
     source.count * stride,
     share * stride,
-    () => Worker(plan),
+    () => Worker(plan, source),
     (edit worker, index, edit out) => {
-      worker.each_batch(plan, source, index * share, share, (edit migration, edit found, first) => {
+      worker.each_batch(index * share, share, (edit migration, edit found, first) => {
         edit dumps = out[(first - index * share) * stride..][..migration.after.size * stride]
-        migration.write_dumps(plan.target.header(first, source.count), edit dumps)
-        if counts_changes { found.find_any(plan, migration) } else { 0 }
+        migration.write_dumps(first, source.count, edit dumps)
+        if counts_changes { found.find_any(migration) } else { 0 }
       })
     },
   )
@@ -42,20 +42,14 @@ pub fn print_report(plan: Plan, source: BankFile) -> Size {
   conveyor.run(
     source.count.ceil_div(share),
     :stdout,
-    () => (Worker(plan), Sheets()),
+    () => (Worker(plan, source), Sheets()),
     (edit state, index, edit out) => {
-      state.0.each_batch(
-        plan,
-        source,
-        index * share,
-        share,
-        (edit migration, edit found, first) => {
-          changed = found.find(plan, migration)
-          wording.write_batch(migration, found, changed, first, edit state.1)
-          state.1.move_to(edit out)
-          changed
-        },
-      )
+      state.0.each_batch(index * share, share, (edit migration, edit found, first) => {
+        changed = found.find(migration)
+        wording.write_batch(migration, found, changed, first, edit state.1)
+        state.1.move_to(edit out)
+        changed
+      })
     },
   )
 }
@@ -67,14 +61,12 @@ pub fn count_changes(plan: Plan, source: BankFile) -> Size {
   conveyor.run(
     source.count.ceil_div(share),
     :nowhere,
-    () => Worker(plan),
+    () => Worker(plan, source),
     (edit worker, index, edit _) => {
       worker.each_batch(
-        plan,
-        source,
         index * share,
         share,
-        (edit migration, edit found, _) => found.find_any(plan, migration),
+        (edit migration, edit found, _) => found.find_any(migration),
       )
     },
   )
@@ -85,24 +77,27 @@ fn share_of_work(plan: Plan) -> Size {
 }
 
 // One core's memory, which is reused for each of its runs.
-type Worker { migration: Migration, found: Changes, dumps: List<u8> = [] }
+type Worker { source: read BankFile, migration: Migration, found: Changes, dumps: List<u8> = [] }
+  claim identical(@source.layout, @migration.plan.source)
 
-fn Worker.new(plan: Plan) -> Worker { Worker { migration: Migration(plan), found: Changes(plan) } }
+fn Worker.new(plan: read Plan, source: read BankFile) -> Worker {
+  proved require identical(source.layout, plan.source)
+
+  Worker { source, migration: Migration(plan), found: Changes(plan) }
+}
 
 // Converts a run of presets. `finish` gets each batch, with the index of its first preset, and
 // returns the lanes to count.
 fn Worker.each_batch(
   edit self,
-  plan: Plan,
-  source: BankFile,
   start: Size,
   share: Size,
   finish: fn(edit Migration, edit Changes, Size) -> LaneSet,
 ) -> Size {
-  source.with_run(start, share, edit @dumps, run => {
+  @source.with_run(start, share, edit @dumps, run => {
     var count: Size = 0
     for first in run.start..run.end by lane_count {
-      @migration.convert(plan, run, first)
+      @migration.convert(run, first)
       count += finish(edit @migration, edit @found, first).count_ones()
     }
 

@@ -51,6 +51,10 @@ pub spec fn Link.joins(self, source: Layout, target: Layout) -> Bool {
     and @conversion.is_between(from, to)
 }
 
+pub spec fn Link.is_inexact(self, preset: [u8]) -> Bool {
+  @conversion.is_inexact(@conversion.from.code_in(preset))
+}
+
 // The positions of the same thing in the two layouts.
 pub data Pair { source: Size, target: Size }
 

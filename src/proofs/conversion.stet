@@ -24,14 +24,22 @@ spec fn Method.is_right_for(self, source: Parameter, target: Parameter, code: u1
     and @is_inexact(code) == not are_same(source.values, code, target.values, @code_for(code))
 }
 
+// Between two copies of a parameter, a code stays as it is.
+pub proof fn own_value_stays(source: Parameter, code: u16, target: Parameter, new_code: u16) {
+  require source.is_sound(), target.is_sound(), source == target, source.values.include(code)
+  require becomes(source, code, target, new_code)
+
+  claim new_code == code
+
+  if not source.is_neutral(code) {
+    prove are_same(source.values, code, target.values, code)
+    same_is_nearest(source, code, target, code, new_code)
+    one_code_each(source, code, target, code, new_code)
+  }
+}
+
 // A value has only one code.
-pub proof fn one_code_each(
-  source: Parameter,
-  code: u16,
-  target: Parameter,
-  first: u16,
-  second: u16,
-) {
+proof fn one_code_each(source: Parameter, code: u16, target: Parameter, first: u16, second: u16) {
   require source.is_sound(),
     target.is_sound(),
     target.values.include(first),
