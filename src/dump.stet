@@ -145,6 +145,40 @@ pub proof fn one_wrong_byte_shows(bytes: [u8], header: Header, at: Int, byte: u8
   if 1 <= at < trailer { crc.crc32c_shows_change(0, bytes[1..trailer], at - 1, byte) }
 }
 
+// A preset has only one dump with a given header, so packing undoes unpacking.
+pub proof fn one_dump_each(first: [u8], second: [u8], header: Header, preset: [u8]) {
+  require is_intact(first, header), carries(first, header.preset_size, preset)
+  require is_intact(second, header), carries(second, header.preset_size, preset)
+
+  claim second == first
+
+  spec trailer = first.size - trailer_size
+  prove every at in header_size..trailer { second[at] == first[at] } by {
+    spec group = (at - header_size) / 8
+    spec i = (at - header_size) % 8 - 1
+    if i >= 0 {
+      prove unpacked_byte(second, 7 * group + i) == unpacked_byte(first, 7 * group + i)
+    } else {
+      prove every bit in 0..7 { has_bit(second[at], bit) == has_bit(first[at], bit) } by {
+        prove unpacked_byte(second, 7 * group + bit) >> 7
+          == unpacked_byte(first, 7 * group + bit) >> 7
+      }
+
+      same_seven_bits(first[at], second[at])
+    }
+  }
+
+  prove second[1..trailer] == first[1..trailer]
+}
+
+proof fn same_seven_bits(first: u8, second: u8) {
+  require first < 128,
+    second < 128,
+    every bit in 0..7 { has_bit(second, bit) == has_bit(first, bit) }
+
+  claim second == first by bits
+}
+
 inline fn two_septets(bytes: [u8], at: Size) -> Int { Int(bytes[at]) + Int(bytes[at + 1]) * 128 }
 
 inline fn three_septets(bytes: [u8], at: Size) -> Int {

@@ -152,6 +152,11 @@ pub proof fn spare_bytes_are_ignored(layout: Layout, bytes: [u8], preset: [u8]) 
       == layout.parameters[i].field.code_in(dump.preset_in(bytes, layout.preset_size))
   }
 
+  claim every i in 0..layout.name.length {
+    layout.name.letter(preset, i)
+      == layout.name.letter(dump.preset_in(bytes, layout.preset_size), i)
+  }
+
   claim layout.allows(preset) == layout.allows(dump.preset_in(bytes, layout.preset_size))
 }
 

@@ -5,7 +5,7 @@ part proofs/migration
 import ./bank { Run }
 import ./batch { Batch }
 import ./conversion { becomes }
-import ./dump { PresetCount }
+import ./dump { PresetCount, dump_at, preset_in }
 import ./field
 import ./lanes { LaneSet, Row, codes_of, column, lane_count, row_of }
 import ./layout { Layout, are_same }
@@ -27,6 +27,28 @@ pub spec fn is_migration(source: Layout, before: [u8], target: Layout, after: [u
         to.code_in(after) == to.default_code
       }
     }
+}
+
+// Whether `before` is a sound dump for this place in a bank, and `after` is what it should become.
+pub spec fn is_migrated(
+  plan: Plan,
+  before: [u8],
+  after: [u8],
+  index: PresetCount,
+  count: PresetCount,
+) -> Bool {
+  opaque
+
+  (source, target) = (plan.source, plan.target)
+  bank.is_sound(source, before, index, count)
+    and bank.is_sound(target, after, index, count)
+    and is_migration(
+      source,
+      preset_in(before, source.preset_size),
+      target,
+      preset_in(after, target.preset_size),
+    )
+    and (not plan.is_same_model() or after == before)
 }
 
 // The latest batch, in both models. Its memory is reused for the next.
@@ -198,7 +220,41 @@ simd fn convert_values(plan: Plan, before: Batch, edit after: [Row], edit inexac
   }
 }
 
-// Fills `out` with the latest batch's new dumps, from `first` on in a bank of `count`.
-pub fn Migration.write_dumps(edit self, first: PresetCount, count: PresetCount, edit out: [u8]) {
-  @after.write_dumps(@plan.target.header(first, count), edit out)
+// Converts the batch that starts at the preset `first`, and fills `out` with its new dumps.
+pub fn Migration.convert_into(edit self, source: Run, first: PresetCount, edit out: [u8]) {
+  proved require identical(source.layout, @plan.source)
+  claim identical(@plan, old @plan)
+  claim if succeeds {
+    every lane in 0..min(source.end - first, lane_count) {
+      is_migrated(
+        @plan,
+        source.dump(first + lane),
+        dump_at(out, lane, @plan.target.preset_size),
+        first + lane,
+        source.count,
+      )
+    }
+  }
+
+  @convert(source, first)
+  @after.write_dumps(@plan.target.header(first, source.count), edit out)
+  prove every lane in 0..@after.size {
+    is_migrated(
+      @plan,
+      source.dump(first + lane),
+      dump_at(out, lane, @plan.target.preset_size),
+      first + lane,
+      source.count,
+    )
+  } by {
+    on_the_wire(
+      @plan,
+      source.dump(first + lane),
+      column(@before.rows, lane),
+      dump_at(out, lane, @plan.target.preset_size),
+      column(@after.rows, lane),
+      first + lane,
+      source.count,
+    )
+  }
 }

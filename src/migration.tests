@@ -10,10 +10,9 @@ fn migrated(from: Str, to: Str, bytes: [u8]) -> List<u8> {
   source = bank.Run(plan.source, bytes, 0, count, count)
   var migration = Migration(plan), out = List<u8>()
   for first in 0..source.count by lane_count {
-    migration.convert(source, first)
     at = out.size
-    out.grow_by(migration.after.size * dump.total_size(plan.target.preset_size), 0xff)
-    migration.write_dumps(first, count, edit out[at..])
+    out.grow_by(min(count - first, lane_count) * dump.total_size(plan.target.preset_size), 0xff)
+    migration.convert_into(source, first, edit out[at..])
   }
 
   out

@@ -147,3 +147,37 @@ proof fn all_converted(plan: Plan, before: [u8], after: [u8]) {
     link_is_right(plan, k, before)
   }
 }
+
+proof fn on_the_wire(
+  plan: Plan,
+  old_dump: [u8],
+  before: [u8],
+  new_dump: [u8],
+  after: [u8],
+  index: PresetCount,
+  count: PresetCount,
+) {
+  spec source = plan.source
+  spec target = plan.target
+
+  require bank.is_sound(source, old_dump, index, count),
+    dump.is_intact(new_dump, target.header(index, count))
+  require dump.carries(old_dump, source.preset_size, before),
+    dump.carries(new_dump, target.preset_size, after)
+  require is_migration(source, before, target, after), not plan.is_same_model() or after == before
+
+  claim is_migrated(plan, old_dump, new_dump, index, count)
+
+  layout.spare_bytes_are_ignored(source, old_dump, before)
+  layout.spare_bytes_are_ignored(target, new_dump, after)
+  prove target.allows(after)
+  prove is_migration(
+    source,
+    preset_in(old_dump, source.preset_size),
+    target,
+    preset_in(new_dump, target.preset_size),
+  )
+  if plan.is_same_model() {
+    dump.one_dump_each(old_dump, new_dump, source.header(index, count), before)
+  }
+}
