@@ -15,7 +15,7 @@ test "a parameter is active where the plain model can hear it" {
     patches = List.filled_by(lane_count, _ => instrument.any_patch(edit rng, other))
     bytes = patches.map(patch => instrument.noisy_bytes_of(edit rng, patch))
     for at in 0..instrument.size { presets.rows[at] = row_of(lane => bytes[lane][at]) }
-    activity.update(rules, presets)
+    activity.update(layout, rules, presets)
 
     sounds = patches.map(patch => instrument.sound(patch))
     for index, parameter in layout.parameters {

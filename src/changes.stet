@@ -73,8 +73,8 @@ pub fn Changes.new(plan: Plan) -> Changes {
 // Returns the presets that have any change.
 pub simd fn Changes.find(edit self, migration: Migration) -> LaneSet {
   plan = migration.plan
-  @before.update(plan.source_rules, migration.before)
-  @after.update(plan.target_rules, migration.after)
+  @before.update(plan.source, plan.source_rules, migration.before)
+  @after.update(plan.target, plan.target_rules, migration.after)
   was_active = @before.active
   is_active = @after.active
   first_dropped = 1 + kinds_per_link * plan.links.size

@@ -2,7 +2,7 @@
 
 import ./dump { Header, ModelId, PresetCount, PresetSize }
 import ./field { Field, byte_of }
-import ./lanes { LaneSet, Row }
+import ./lanes { LaneSet, Row, column, lane_count }
 import ./limits { Limits }
 import ./lookup { Lookup }
 
@@ -219,6 +219,12 @@ pub spec fn Parameter.is_neutral(self, code: u16) -> Bool {
   @is_default_neutral and code == @default_code
 }
 
+pub spec fn Parameter.is_neutral_in(self, preset: [u8]) -> Bool { @is_neutral(@code_in(preset)) }
+
+pub spec fn Parameter.depends_on(self, choice: Int) -> Bool {
+  @condition is some(condition) and condition.choice == choice
+}
+
 pub spec fn Layout.has_named(self, parameter: Parameter) -> Bool { @positions.has(parameter.name) }
 
 // A layout with nothing in it yet.
@@ -327,6 +333,10 @@ pub fn Parameter.allows(self, code: u16) -> Bool {
 }
 
 pub inline fn Parameter.neutral_lanes(self, rows: [Row]) -> LaneSet {
+  claim if @is_sound() {
+    every lane in 0..lane_count { has_bit(result, lane) == @is_neutral_in(column(rows, lane)) }
+  }
+
   if @is_default_neutral { @field.pattern(@default_code).lanes(rows) } else { 0 }
 }
 

@@ -35,6 +35,7 @@ pub type Plan {
   claim every i in @added {
     i < @target.parameters.size and not @source.has_named(@target.parameters[i])
   }
+  claim @source_rules.are_for(@source), @target_rules.are_for(@target)
   claim @source.id != @target.id or @source == @target
 
 pub data Link { pair: Pair, conversion: Conversion }
