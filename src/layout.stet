@@ -347,3 +347,26 @@ pub fn Parameter.write_value(self, code: u16, edit out: Text) {
     :choice(choice) => out.add(choice.name_of(code))
   }
 }
+
+// A part's name says which part of which route it is.
+pub proof fn names_tell_parts(layout: Layout, index: Size, name: Str) {
+  require index < layout.parameters.size
+
+  spec part = layout.parameters[index]
+  claim if part.route is some(r) and part.name == "{name}.depth" { layout.routes[r].depth == index }
+  claim if part.route is some(r) and part.name == "{name}.destination" {
+    layout.routes[r].destination == index and layout.routes[r].name == name
+  }
+
+  if part.route is some(r) {
+    spec route = layout.routes[r]
+    spec last = part.name.bytes[part.name.size - 1]
+    prove if index == route.source {
+      last == 'e'
+    } else if index == route.destination {
+      last == 'n'
+    } else {
+      last == 'h'
+    }
+  }
+}

@@ -2,7 +2,7 @@
 
 import ./activity { Rules }
 import ./conversion { Conversion }
-import ./layout { Layout }
+import ./layout { Layout, Route }
 
 pub type Plan {
   pub readonly source: Layout,
@@ -35,6 +35,8 @@ pub type Plan {
   claim every i in @added {
     i < @target.parameters.size and not @source.has_named(@target.parameters[i])
   }
+  claim @slots.size == @source.routes.size
+  claim every r in 0..@slots.size { is_slot(@slots[r], @source.routes[r], @target) }
   claim @source_rules.are_for(@source), @target_rules.are_for(@target)
   claim @source.id != @target.id or @source == @target
 
@@ -50,6 +52,16 @@ pub spec fn Link.joins(self, source: Layout, target: Layout) -> Bool {
   from.name == to.name
     and (from.route is none) == (to.route is none)
     and @conversion.is_between(from, to)
+}
+
+// Whether this is where the target has the route's depth, which tells if a route is live.
+pub spec fn is_slot(slot: Size?, route: Route, target: Layout) -> Bool {
+  depth = target.positions.get("{route.name}.depth")
+  if slot is some(r) {
+    r < target.routes.size and depth == target.routes[r].depth
+  } else {
+    depth is none
+  }
 }
 
 pub spec fn Link.is_inexact(self, preset: [u8]) -> Bool {
@@ -116,11 +128,27 @@ pub fn Plan.new(take source: Layout, take target: Layout) -> Plan fails Conflict
     if not source.positions.has(parameter.name) { added.push(index) }
   }
 
-  slots = source.routes.map(
-    route => target.parameters[try target.positions.get("{route.name}.depth")].route
-  )
+  prove every i in 0..source.parameters.size {
+    if target.positions.get(source.parameters[i].name) is some(j) {
+      (source.parameters[i].route is none) == (target.parameters[j].route is none)
+    }
+  }
+
+  slots = source.routes.map(route => slot_of(route, target))
   (source_rules, target_rules) = (Rules.of(source), Rules.of(target))
   Plan { source, target, links, dropped, added, slots, source_rules, target_rules }
+}
+
+fn slot_of(route: Route, target: Layout) -> Size? {
+  claim if target.positions.get("{route.name}.depth") is some(j) {
+    target.parameters[j].route is none or is_slot(result, route, target)
+  } else {
+    result is none
+  }
+
+  depth = try target.positions.get("{route.name}.depth")
+  proof layout.names_tell_parts(target, depth, route.name)
+  target.parameters[depth].route
 }
 
 pub fn Plan.is_same_model(self) -> Bool { @source.id == @target.id }
