@@ -221,6 +221,11 @@ pub spec fn Parameter.is_neutral(self, code: u16) -> Bool {
 
 pub spec fn Parameter.is_neutral_in(self, preset: [u8]) -> Bool { @is_neutral(@code_in(preset)) }
 
+// Whether this code stands for an option of this name, which isn't neutral.
+pub spec fn Parameter.offers(self, name: Str, code: u16) -> Bool {
+  not @is_neutral(code) and @values is :choice(choice) and choice.has(name, code)
+}
+
 pub spec fn Parameter.depends_on(self, choice: Int) -> Bool {
   @condition is some(condition) and condition.choice == choice
 }

@@ -2,6 +2,7 @@
 
 part proofs/migration
 
+import ./activity { aims_at }
 import ./bank { Run }
 import ./batch { Batch }
 import ./conversion { becomes }
@@ -49,6 +50,48 @@ pub spec fn is_migrated(
       preset_in(after, target.preset_size),
     )
     and (not plan.is_same_model() or after == before)
+}
+
+// If a route's destination names a parameter afterward, the source's route of the same name named
+// the parameter of the same name.
+pub proof fn no_route_is_redirected(
+  plan: Plan,
+  before: [u8],
+  after: [u8],
+  index: PresetCount,
+  count: PresetCount,
+  r: Size,
+  moved: Size,
+) {
+  spec source = plan.source
+  spec target = plan.target
+  spec old_preset = preset_in(before, source.preset_size)
+  spec new_preset = preset_in(after, target.preset_size)
+
+  require is_migrated(plan, before, after, index, count)
+  require r < target.routes.size,
+    moved < target.parameters.size,
+    aims_at(target, new_preset, r, moved)
+
+  claim source.positions.get(target.parameters[moved].name) is some(i)
+    and any s in 0..source.routes.size {
+      source.routes[s].name == target.routes[r].name and aims_at(source, old_preset, s, i)
+    }
+
+  spec to = target.parameters[target.routes[r].destination]
+  spec name = target.parameters[moved].name
+  prove target.routes[r].fits(target.parameters), to.offers(name, to.code_in(new_preset))
+  prove source.has_named(to)
+  if source.positions.get(to.name) is some(i) {
+    spec from = source.parameters[i]
+    prove becomes(from, from.code_in(old_preset), to, to.code_in(new_preset))
+    conversion.option_was_chosen(from, from.code_in(old_preset), to, to.code_in(new_preset), name)
+    prove from.route is not none
+    layout.names_tell_parts(source, i, target.routes[r].name)
+    if from.route is some(s) {
+      activity.options_name_parameters(source, old_preset, s, name)
+    }
+  }
 }
 
 // The latest batch, in both models. Its memory is reused for the next.

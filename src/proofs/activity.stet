@@ -122,6 +122,19 @@ proof fn one_more_route(layout: Layout, preset: [u8], index: Int, r: Int, route:
     }
 }
 
+// A destination's option that isn't neutral aims its route at the parameter of that name.
+pub proof fn options_name_parameters(layout: Layout, preset: [u8], r: Size, name: Str) {
+  require r < layout.routes.size
+
+  spec destination = layout.parameters[layout.routes[r].destination]
+
+  require destination.offers(name, destination.code_in(preset))
+
+  claim layout.positions.get(name) is some(i) and aims_at(layout, preset, r, i)
+
+  prove destination.is_sound(), layout.routes[r].fits(layout.parameters)
+}
+
 proof fn parts_make_it_live(layout: Layout, preset: [u8], r: Int) {
   require 0 <= r < layout.routes.size
 

@@ -38,6 +38,24 @@ pub proof fn own_value_stays(source: Parameter, code: u16, target: Parameter, ne
   }
 }
 
+// Without substitutes, an option that isn't neutral can only have come from its namesake.
+pub proof fn option_was_chosen(
+  source: Parameter,
+  code: u16,
+  target: Parameter,
+  new_code: u16,
+  name: Str,
+) {
+  require target.is_sound(),
+    target.is_default_neutral,
+    target.values is :choice(choice) and choice.substitutes.is_empty()
+  require source.values.include(code),
+    becomes(source, code, target, new_code),
+    target.offers(name, new_code)
+
+  claim source.offers(name, code)
+}
+
 // A value has only one code.
 proof fn one_code_each(source: Parameter, code: u16, target: Parameter, first: u16, second: u16) {
   require source.is_sound(),
