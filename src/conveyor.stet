@@ -100,11 +100,32 @@ type Pieces {
   started: Size = 0,
   written: Size = 0,
   sum: Size = 0,
+  delivered: ProofOnly<SpecSet<Size>> = proof_only(SpecSet()),
 }
+  claim every index in 0..@written { @delivered.has(index) }
+  claim every index, _ in @ready { @delivered.has(index) }
+  claim every method except [deliver] { @delivered == old @delivered }
+  claim every method except [job_for_leader] { @written == old @written }
+  claim every method { @count == old @count }
 
 fn Pieces.job_for_leader(edit self) -> Job? {
+  // The pieces are written in order, and the leader stops only when every one has been made.
+  claim if result is some(:write(piece)) {
+    (old @ready).get(old @written) == piece and @written == old @written + 1
+  } else {
+    @written == old @written
+  }
+
+  claim if result is some(:stop) {
+    @written == @count and every index in 0..@count { @delivered.has(index) }
+  }
+
   if @written == @count { return :stop }
-  if take @ready.swap_remove(@written) is some(piece) { return :write(piece) }
+  if take @ready.swap_remove(@written) is some(piece) {
+    @written += 1
+    return :write(piece)
+  }
+
   if @started < @count { @start_piece() } else { none }
 }
 
@@ -120,15 +141,22 @@ fn Pieces.start_piece(edit self) -> Job? {
 }
 
 fn Pieces.deliver(edit self, index: Size, take piece: List<u8>, tally: Size) {
+  claim @delivered == (old @delivered).with_key(index), @ready.get(index) == old piece
+
+  @delivered = proof_only(@delivered.with_key(index))
   @ready[index] = piece
   @sum += tally
   if index == @written { piece_made.wake_all() }
 }
 
 fn Pieces.give_back(edit self, take buffer: List<u8>) {
-  @written += 1
   @spare.push(buffer)
   buffer_freed.wake_one()
 }
 
-fn Pieces.total(self) -> Size { @sum }
+fn Pieces.total(self) -> Size {
+  // A proof can't see that every core ran, so this makes sure that no piece was left out.
+  require @written == @count
+
+  @sum
+}

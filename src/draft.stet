@@ -96,20 +96,66 @@ fn fill<W, E: Copy>(
     cores.each(writers + syncers, core => {
       if core >= writers { return sync_along(path, file) }
 
-      var worker = start(), piece = List.filled(min(piece_size, size), u8(0))
-      while Progress.next_index() is some(index) {
-        if tasks.is_canceled() { fail io.error(path, :canceled) }
-
-        at = index * piece_size
-        piece.truncate(size - at)
-        tally = make(edit worker, index, edit piece)
-        if Disk.write_at(file, at, piece) is :failed(reason) { fail io.error(path, reason) }
-        Progress.add(piece.size, tally)
-      }
+      write_pieces(path, file, size, piece_size, start(), make)
     })
 
     Progress.total()
   }
+}
+
+// One core's part of the work.
+fn write_pieces<W, E>(
+  path: Path,
+  file: FileId,
+  size: Size,
+  piece_size: Size,
+  take worker: W,
+  make: fn(edit W, Size, edit [u8]) -> Size fails E,
+) fails E | io.Error {
+  // It writes every piece that it's given, and stops only when there are no more.
+  claim if succeeds { Progress.next_index returned none }
+  claim if succeeds {
+    after Progress.next_index() returned some(given) { is_written(given) }
+  }
+
+  var piece = List<u8>()
+  while Progress.next_index() is some(index) {
+    if tasks.is_canceled() { fail io.error(path, :canceled) }
+
+    tally = write_piece(path, file, size, piece_size, index, edit worker, make, edit piece)
+    Progress.add(piece.size, tally)
+  }
+}
+
+spec fn is_written(given: Int) -> Bool {
+  any write_piece(index: index) returned _ { index == given }
+}
+
+fn write_piece<W, E>(
+  path: Path,
+  file: FileId,
+  size: Size,
+  piece_size: Size,
+  index: Size,
+  edit worker: W,
+  make: fn(edit W, Size, edit [u8]) -> Size fails E,
+  edit piece: List<u8>,
+) -> Size fails E | io.Error {
+  // The whole piece goes to its own place.
+  claim if succeeds { piece.size == min(piece_size, size - index * piece_size) }
+  claim if succeeds {
+    any Disk.write_at(to, at, bytes) returned outcome {
+      to == file and at == index * piece_size and bytes == piece and outcome is not :failed(_)
+    }
+  }
+
+  at = index * piece_size
+  length = min(piece_size, size - at)
+  piece.grow_to(length, 0)
+  piece.truncate(length)
+  tally = make(edit worker, index, edit piece)
+  if Disk.write_at(file, at, piece) is :failed(reason) { fail io.error(path, reason) }
+  tally
 }
 
 fn sync_along(path: Path, file: FileId) fails io.Error {
@@ -129,8 +175,17 @@ type Counts {
   synced: Size = 0,
   sum: Size = 0,
 }
+  claim every method except [next_index] { @started == old @started }
+  claim every method { @count == old @count }
 
 fn Counts.next_index(edit self) -> Size? {
+  // Each index is given out once, and none is passed over.
+  claim if old @started == @count {
+    result is none and @started == @count
+  } else {
+    result == old @started and @started == old @started + 1
+  }
+
   if @started == @count { return none }
 
   @started += 1
@@ -152,4 +207,9 @@ fn Counts.next_sync(edit self) -> Bool? {
   true
 }
 
-fn Counts.total(self) -> Size { @sum }
+fn Counts.total(self) -> Size {
+  // A proof can't see that every core ran, so this makes sure that no piece was left out.
+  require @started == @count, @written == @size
+
+  @sum
+}

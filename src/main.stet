@@ -73,6 +73,12 @@ fn migrate(file: cli.File, options: Migrate) {
 fn write_results(plan: Plan, source: BankFile, file: cli.File, options: Migrate) -> Size {
   proved require identical(source.layout, plan.source)
 
+  // Nothing is reported until some pass has checked the whole bank.
+  claim before migrator.print_report { BankFile.verify returned _ or migrator.save returned _ }
+  claim if succeeds {
+    BankFile.verify returned _ or migrator.save returned _ or migrator.count_changes returned _
+  }
+
   if options.out is none and not options.quiet {
     source.verify()
     return migrator.print_report(plan, source)
@@ -108,6 +114,8 @@ fn protect_inputs(out: cli.File, inputs: [cli.File]) {
 }
 
 fn show(file: cli.File, options: Show) {
+  claim before listing.print { BankFile.verify returned _ }
+
   with_bank(file, read_layout(options.layout), source => {
     source.verify()
     listing.print(source)

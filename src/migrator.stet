@@ -16,6 +16,10 @@ import ./sheets { Sheets }
 // Saves the new bank. Unless `counts_changes`, it doesn't look for any, and returns 0.
 pub fn save(plan: Plan, source: BankFile, path: Path, counts_changes: Bool) -> Size {
   proved require identical(source.layout, plan.source)
+  claim before draft.save(_, size, piece_size) {
+    size == source.count * dump.total_size(plan.target.preset_size)
+      and covers(size.ceil_div(piece_size), share_of_work(plan), source)
+  }
 
   share = share_of_work(plan)
   stride = dump.total_size(plan.target.preset_size)
@@ -36,8 +40,9 @@ pub fn save(plan: Plan, source: BankFile, path: Path, counts_changes: Bool) -> S
 // Prints a line for each preset, and one below it for each change.
 pub fn print_report(plan: Plan, source: BankFile) -> Size {
   proved require identical(source.layout, plan.source)
+  claim before conveyor.run(pieces) { covers(pieces, share_of_report(plan), source) }
 
-  share = min(share_of_work(plan), sheets.most_presets(1 + plan.dropped.size + plan.added.size))
+  share = share_of_report(plan)
   wording = Wording(plan)
   conveyor.run(
     source.count.ceil_div(share),
@@ -56,6 +61,7 @@ pub fn print_report(plan: Plan, source: BankFile) -> Size {
 
 pub fn count_changes(plan: Plan, source: BankFile) -> Size {
   proved require identical(source.layout, plan.source)
+  claim before conveyor.run(pieces) { covers(pieces, share_of_work(plan), source) }
 
   share = share_of_work(plan)
   conveyor.run(
@@ -72,8 +78,15 @@ pub fn count_changes(plan: Plan, source: BankFile) -> Size {
   )
 }
 
+// Whether this many pieces take in every preset of the bank.
+spec fn covers(pieces: Int, share: Int, source: BankFile) -> Bool { pieces * share >= source.count }
+
 fn share_of_work(plan: Plan) -> Size {
   batch.share_of_work(max(plan.source.preset_size, plan.target.preset_size))
+}
+
+fn share_of_report(plan: Plan) -> Size {
+  min(share_of_work(plan), sheets.most_presets(1 + plan.dropped.size + plan.added.size))
 }
 
 // One core's memory, which is reused for each of its runs.
@@ -203,9 +216,18 @@ fn Worker.each_batch(
   share: Size,
   finish: fn(Migration, edit Changes, Size) -> LaneSet,
 ) -> Size {
+  claim every bytes: List<u8> {
+    if succeeds and @source.holds(bytes) {
+      bank.are_sound(@source.layout, bytes, start, min(start + share, @source.count), @source.count)
+    }
+  }
+
   @source.with_run(start, share, edit @dumps, run => {
     var count: Size = 0
     for first in run.start..run.end by lane_count {
+      invariant every index in run.start..min(first, run.end) { run.is_sound_at(index) }
+      invariant identical(@migration.plan.source, run.layout)
+
       @migration.convert(run, first)
       count += finish(@migration, edit @found, first).count_ones()
     }

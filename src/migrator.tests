@@ -211,3 +211,22 @@ test "pieces stay in order when there are more of them than buffers" {
   expect whole.dumps == plain.bank(2, presets.map(preset => [min(preset[0], 99)].list()))
   expect whole.changed == presets.count(preset => preset[0] > 99)
 }
+
+test "no pass skips a dump, at either end of a batch, a piece or the bank" {
+  layout = parse("model Old id 1 size 3000\nnumber n 0:8 0..99 default 0")
+  plan = Plan(layout, parse("model New id 2 size 1"))
+  share = share_of_work(plan)
+  count = 2 * share + each(1, 64)
+  index = each(1, 63, 64, share - 1, share, 2 * share - 1, count - 1)
+  var presets = List.filled(count, List.filled(3000, u8(0)))
+  presets[index][0] = 100
+  Fs.files["bank"] = plain.bank(1, presets)
+
+  source = bank_file.open("bank", plan.source)
+  damage = bank.BadBank.damaged(index, :invalid_code("n", 100))
+  expect source.verify() fails bank.BadBank(found) and found == damage
+  expect count_changes(plan, source) fails bank.BadBank(found) and found == damage
+  expect print_report(plan, source) fails bank.BadBank(found) and found == damage
+  expect save(plan, source, "new", false) fails bank.BadBank(found) and found == damage
+  expect not io.exists("new")
+}
