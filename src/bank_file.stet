@@ -130,7 +130,7 @@ fn Contents.of(path: Path) -> Contents {
   :held(io.read(path))
 }
 
-fn Contents.size(self) -> Size {
+fn Contents.size(self) -> Int {
   match self {
     :held(bytes) => bytes.size
     :open(_, stat) => stat.size

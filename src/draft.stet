@@ -22,6 +22,9 @@ pub fn save<W, E: Copy>(
   make: concurrent fn(edit W, Size, edit [u8]) -> Size fails E,
   sync_step: Size = 1 << 22,  // how much is written before it's worth a sync
 ) -> Size fails E | io.Error {
+  // The draft takes the file's place only once it has been filled.
+  claim before finish { fill returned _ }
+
   // The library knows what to do with a link or a device, and how to word a refusal.
   (folder, file) = take begin(path)
     else return conveyor.run(
@@ -61,6 +64,10 @@ fn begin(path: Path) -> (OpenFile, OpenFile)? {
 }
 
 fn finish(folder: OpenFile, file: OpenFile) fails FsError {
+  claim before Disk.publish(published) {
+    published == file.id() and Disk.sync(file.id()) returned :done
+  }
+
   if Disk.sync(file, true) is :failed(reason) { fail reason }
   match Disk.publish(file, false, false) {
     :done => {}

@@ -73,6 +73,8 @@ fn migrate(file: cli.File, options: Migrate) {
 fn write_results(plan: Plan, source: BankFile, file: cli.File, options: Migrate) -> Size {
   proved require identical(source.layout, plan.source)
 
+  claim before migrator.save { protect_inputs returned _ }
+
   // Nothing is reported until some pass has checked the whole bank.
   claim before migrator.print_report { BankFile.verify returned _ or migrator.save returned _ }
   claim if succeeds {
@@ -102,6 +104,10 @@ fn write_results(plan: Plan, source: BankFile, file: cli.File, options: Migrate)
 
 // A migration can lose values, so it mustn't replace what it was made from.
 fn protect_inputs(out: cli.File, inputs: [cli.File]) {
+  claim if succeeds {
+    every input in inputs { io.is_same_file(out.path(), input.path()) returned false }
+  }
+
   for input in inputs {
     is_input = io.is_same_file(out.path(), input.path()) catch e {
       fail failure(:bad_request, "{e.unquoted()}")
