@@ -122,7 +122,6 @@ fn gates_of(layout: Layout) -> List<Gate> {
   })
 
   for index, parameter in layout.parameters {
-    invariant all.size == layout.parameters.size
     invariant every i in 0..all.size {
       all[i].choice == i
         and all[i].field == layout.parameters[i].field
@@ -141,8 +140,6 @@ fn neutrals_of(layout: Layout) -> List<Neutral> {
 
   var neutrals = List<Neutral>()
   for index, parameter in layout.parameters {
-    invariant are_neutrals(neutrals, layout, index)
-
     if not parameter.is_default_neutral { continue }
     prove parameter.is_sound()
     neutrals.push(Neutral {
@@ -223,7 +220,6 @@ inline fn pass_gates(layout: Layout, gates: [Gate], rows: [Row], edit enabled: [
       }
     }
 
-    prove is_settled(enabled[gate.choice], layout, rows, gate.choice)
     pass_gate(layout, gate, rows, edit enabled)
   }
 }
@@ -244,10 +240,6 @@ inline fn pass_gate(layout: Layout, gate: Gate, rows: [Row], edit enabled: [Lane
   for done, gated in gate.gated {
     invariant every k in 0..done {
       is_settled(enabled[gate.gated[k].parameter], layout, rows, gate.gated[k].parameter)
-    }
-
-    invariant every i in 0..enabled.size {
-      layout.parameters[i].depends_on(gate.choice) or enabled[i] == (old enabled)[i]
     }
 
     enabled[gated.parameter] = open & gated.options.has(codes)
@@ -301,8 +293,6 @@ inline fn follow_routes(
     live = active[route.parts[0]] & active[route.parts[1]] & active[route.parts[2]]
     prove every lane in 0..lane_count {
       has_bit(live, lane) == is_live(layout, column(rows, lane), r)
-    } by {
-      parts_make_it_live(layout, column(rows, lane), r)
     }
 
     // A route moves its destination off its neutral value, and so makes it active.

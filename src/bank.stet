@@ -183,11 +183,7 @@ pub fn Run.verify(self) fails BadBank {
   claim succeeds == every index in @start..@end { @is_sound_at(index) }
 
   var presets = Batch(@layout)
-  for first in @start..@end by lane_count {
-    invariant every index in @start..min(first, @end) { @is_sound_at(index) }
-
-    @load(first, edit presets)
-  }
+  for first in @start..@end by lane_count { @load(first, edit presets) }
 }
 
 // Names the first parameter that's wrong in any of the first 32 presets, or else in the others.

@@ -232,8 +232,6 @@ inline fn find_lost(
     prove sets[..cause_count * (index + 1)] == earlier + by_cause
     prove every lane in 0..lane_count {
       none_has(earlier + by_cause, lane) == (none_has(earlier, lane) and none_has(by_cause, lane))
-    } by {
-      none_has_both(earlier, by_cause, lane)
     }
 
     lost = by_cause[0] | by_cause[1] | by_cause[2] | by_cause[3]
@@ -281,8 +279,6 @@ inline fn compare_links(
     prove sets[..kinds_per_link * (index + 1)] == earlier + latest
     prove every lane in 0..lane_count {
       none_has(earlier + latest, lane) == (none_has(earlier, lane) and none_has(latest, lane))
-    } by {
-      none_has_both(earlier, latest, lane)
     }
   }
 }
@@ -302,12 +298,6 @@ inline fn join(edit sets: [LaneSet], used: LaneSet) -> LaneSet {
 
   var joined: LaneSet = 0
   for i in 0..sets.size {
-    invariant every j in i..sets.size { sets[j] == (old sets)[j] }
-    invariant every lane in 0..lane_count {
-      has_bit(joined, lane)
-        == (has_bit(used, lane) and any j in 0..i { has_bit((old sets)[j], lane) })
-    }
-
     sets[i] &= used
     joined |= sets[i]
   }

@@ -95,8 +95,6 @@ pub fn Conversion.between(source: Parameter, target: Parameter) -> Conversion? {
   prove if are_same(source.values, code, target.values, neutral) {
     method.code_for(code) == neutral
   } by {
-    prove method.is_right_for(source, target, code)
-    same_is_nearest(source, code, target, neutral, method.code_for(code))
     one_code_each(source, code, target, neutral, method.code_for(code))
   }
 
@@ -133,7 +131,6 @@ fn Method.between(source: Parameter, target: Parameter) -> Method? {
         }
       } by {
         narrow_clipping_agrees(from, to, u8(code))
-        prove Method.clip(clip).is_right_for(source, target, code)
       }
 
       :clip_narrow(narrow)

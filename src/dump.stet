@@ -167,8 +167,6 @@ pub proof fn one_dump_each(first: [u8], second: [u8], header: Header, preset: [u
       same_seven_bits(first[at], second[at])
     }
   }
-
-  prove second[1..trailer] == first[1..trailer]
 }
 
 proof fn same_seven_bits(first: u8, second: u8) {

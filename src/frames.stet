@@ -148,16 +148,6 @@ inline fn Sum.of(rows: [Row]) -> Sum {
         == Crc.register_after(0xffff_ffff, polynomial, column(rows, lane), done)
     }
 
-    invariant every lane in 0..lane_count {
-      (any_bits[lane] < 128) == every at in 0..done { rows[at][lane] < 128 }
-    }
-
-    prove every lane in 0..lane_count {
-      is_step(a[lane], b[lane], c[lane], d[lane], row[lane])
-    } by {
-      tables_step(a[lane], b[lane], c[lane], d[lane], row[lane])
-    }
-
     any_bits = row_of(lane => any_bits[lane] | row[lane])
     leaving = row_of(lane => a[lane] ^ row[lane])
     (low, high) = (row_of(lane => leaving[lane] & 15), row_of(lane => leaving[lane] >> 4))

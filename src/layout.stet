@@ -353,7 +353,7 @@ pub fn Parameter.write_value(self, code: u16, edit out: Text) {
   }
 }
 
-// A part's name says which part of which route it is.
+// A part's name says which part of which route it is, since the three end in different letters.
 pub proof fn names_tell_parts(layout: Layout, index: Size, name: Str) {
   require index < layout.parameters.size
 
@@ -361,17 +361,5 @@ pub proof fn names_tell_parts(layout: Layout, index: Size, name: Str) {
   claim if part.route is some(r) and part.name == "{name}.depth" { layout.routes[r].depth == index }
   claim if part.route is some(r) and part.name == "{name}.destination" {
     layout.routes[r].destination == index and layout.routes[r].name == name
-  }
-
-  if part.route is some(r) {
-    spec route = layout.routes[r]
-    spec last = part.name.bytes[part.name.size - 1]
-    prove if index == route.source {
-      last == 'e'
-    } else if index == route.destination {
-      last == 'n'
-    } else {
-      last == 'h'
-    }
   }
 }

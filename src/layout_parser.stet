@@ -295,7 +295,6 @@ fn read_options(edit line: Words, place: Field) -> Values {
   line.keyword("[")
   var options = List<Option>(), code = 0
   while not line.accept("]") {
-    invariant are_distinct(options), every option in options { option.code <= place.mask() }
     decreases line.remaining()
 
     word = line.next("an option or `]`")

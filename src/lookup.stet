@@ -52,10 +52,6 @@ pub inline fn Lookup.get(self, codes: Row) -> Row {
   first_found = row_of(lane => first[Int(codes[lane] & 15)])
   var bytes = row_of(lane => if codes[lane] < page_size { first_found[lane] } else { 0 })
   for index, page in @later {
-    invariant every lane in 0..lane_count {
-      bytes[lane] == if codes[lane] / page_size <= index { @at(codes[lane]) } else { 0 }
-    }
-
     page_number = u8(index + 1)
     found = row_of(lane => page[Int(codes[lane] & 15)])
     for lane in 0..lane_count {

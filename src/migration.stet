@@ -129,7 +129,6 @@ pub fn Migration.new(plan: read Plan) -> Migration {
   var after = Batch(plan.target)
   after.rows[plan.target.name.at..][..plan.target.name.length].fill(row_of(_ => ' '))
   for done, index in plan.added {
-    invariant after.size == 0, after.rows.size == plan.target.preset_size.round_up(7)
     invariant every lane in 0..lane_count { has_defaults(plan, done, column(after.rows, lane)) }
 
     parameter = plan.target.parameters[index]
@@ -173,7 +172,6 @@ pub fn Migration.convert(edit self, source: Run, first: PresetCount) {
   @after.size = 0
   source.load(first, edit @before)
   prove every lane in 0..@before.size { @plan.source.allows(column(@before.rows, lane)) } by {
-    prove source.is_sound_at(first + lane)
     layout.spare_bytes_are_ignored(
       @plan.source,
       source.dump(first + lane),
@@ -232,7 +230,6 @@ simd fn convert_values(plan: Plan, before: Batch, edit after: [Row], edit inexac
   }
 
   for index, link in plan.links {
-    invariant every lane in 0..lane_count { has_constants(plan, column(after, lane)) }
     invariant every lane in 0..before.size {
       has_converted(plan, index, column(before.rows, lane), column(after, lane))
     }

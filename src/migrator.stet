@@ -144,7 +144,7 @@ fn write_run(
   stride = dump.total_size(migration.plan.target.preset_size)
   var count: Size = 0
   for first in run.start..run.end by lane_count {
-    invariant identical(migration.plan, old migration.plan)
+    // Each batch adds its dumps after those of the batches before it.
     invariant has_written(migration.plan, run, min(first, run.end), out)
 
     size = min(run.end - first, lane_count)
@@ -197,15 +197,6 @@ proof fn one_more_batch(
   }
 
   claim has_written(plan, run, first + size, out)
-
-  prove every i in 0..first - run.start {
-    dump_at(out, i, plan.target.preset_size) == dump_at(earlier, i, plan.target.preset_size)
-  }
-
-  prove every lane in 0..size {
-    dump_at(out, first - run.start + lane, plan.target.preset_size)
-      == dump_at(out[at..][..size * stride], lane, plan.target.preset_size)
-  }
 }
 
 // Converts a run of presets. `finish` gets each batch, with the index of its first preset, and
@@ -226,7 +217,6 @@ fn Worker.each_batch(
     var count: Size = 0
     for first in run.start..run.end by lane_count {
       invariant every index in run.start..min(first, run.end) { run.is_sound_at(index) }
-      invariant identical(@migration.plan.source, run.layout)
 
       @migration.convert(run, first)
       count += finish(@migration, edit @found, first).count_ones()

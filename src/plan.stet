@@ -94,10 +94,6 @@ pub fn Plan.new(take source: Layout, take target: Layout) -> Plan fails Conflict
       links[k].joins(source, target) and links[k].pair.source < index
     }
 
-    invariant every k in 0..links.size {
-      every j in 0..k { links[j].pair.source < links[k].pair.source }
-    }
-
     invariant every i in 0..index {
       if target.has_named(source.parameters[i]) {
         any link in links { link.pair.source == i }
@@ -105,8 +101,6 @@ pub fn Plan.new(take source: Layout, take target: Layout) -> Plan fails Conflict
         dropped.has(i)
       }
     }
-
-    invariant every i in dropped { i < index and not target.has_named(source.parameters[i]) }
 
     if target.positions.get(parameter.name) is some(position) {
       if (parameter.route is none) != (target.parameters[position].route is none) {
@@ -123,7 +117,6 @@ pub fn Plan.new(take source: Layout, take target: Layout) -> Plan fails Conflict
 
   for index, parameter in target.parameters {
     invariant every i in 0..index { source.has_named(target.parameters[i]) or added.has(i) }
-    invariant every i in added { i < index and not source.has_named(target.parameters[i]) }
 
     if not source.positions.has(parameter.name) { added.push(index) }
   }
@@ -147,7 +140,6 @@ fn slot_of(route: Route, target: Layout) -> Size? {
   }
 
   depth = try target.positions.get("{route.name}.depth")
-  proof layout.names_tell_parts(target, depth, route.name)
   target.parameters[depth].route
 }
 

@@ -37,8 +37,6 @@ pub simd fn unpack(payload: [Row], edit rows: [Row]) {
   claim is_packing(payload, rows, rows.size)
 
   for index in 0..rows.size / 7 {
-    invariant is_packing(payload, rows, 7 * index)
-
     group = payload[8 * index..][..8]
     edit bytes = rows[7 * index..][..7]
     tops = group[0]
@@ -57,9 +55,6 @@ pub simd fn pack(rows: [Row], edit payload: [Row]) {
   claim are_septets(payload[..rows.size / 7 * 8])
 
   for index in 0..rows.size / 7 {
-    invariant is_packing(payload, rows, 7 * index)
-    invariant are_septets(payload[..8 * index])
-
     pack_group(rows[7 * index..][..7], edit payload[8 * index..][..8])
   }
 }

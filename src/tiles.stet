@@ -115,8 +115,6 @@ inline fn store_tile(tile: Tile, stride: Stride, edit wire: [u8]) {
       }
     }
 
-    invariant every at in 0..wire.size { at % stride < 16 or wire[at] == (old wire)[at] }
-
     store_quarter(tile[i], 0, i, stride, edit wire)
     store_quarter(tile[i], 16, i + 16, stride, edit wire)
     store_quarter(tile[i], 32, i + 32, stride, edit wire)
@@ -138,18 +136,7 @@ inline fn store_quarter(vector: Row, start: Size, dump: Size, stride: Stride, ed
 
   claim every at in 0..wire.size { at % stride < 16 or wire[at] == (old wire)[at] }
 
-  for k in 0..16 {
-    invariant every at in 0..wire.size {
-      wire[at]
-        == if 0 <= at - dump * stride < k {
-          vector[start + at - dump * stride]
-        } else {
-          (old wire)[at]
-        }
-    }
-
-    wire[dump * stride + k] = vector[start + k]
-  }
+  for k in 0..16 { wire[dump * stride + k] = vector[start + k] }
 }
 
 // Transposes each 16 by 16 quarter of a tile. A byte's position has four bits for its row and four

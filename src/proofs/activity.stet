@@ -134,13 +134,3 @@ pub proof fn options_name_parameters(layout: Layout, preset: [u8], r: Size, name
 
   prove destination.is_sound(), layout.routes[r].fits(layout.parameters)
 }
-
-proof fn parts_make_it_live(layout: Layout, preset: [u8], r: Int) {
-  require 0 <= r < layout.routes.size
-
-  spec route = layout.routes[r]
-  claim is_live(layout, preset, r)
-    == (is_active_so_far(layout, preset, route.source, r)
-      and is_active_so_far(layout, preset, route.destination, r)
-      and is_active_so_far(layout, preset, route.depth, r))
-}

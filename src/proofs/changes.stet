@@ -66,13 +66,6 @@ spec fn keeps_link(
     and (not has_at(is_active, pair.target, lane) or has_at(was_active, pair.source, lane))
 }
 
-proof fn none_has_both(first: [LaneSet], second: [LaneSet], lane: Int) {
-  claim none_has(first + second, lane) == (none_has(first, lane) and none_has(second, lane))
-
-  prove every i in 0..first.size { (first + second)[i] == first[i] }
-  prove every i in 0..second.size { (first + second)[first.size + i] == second[i] }
-}
-
 proof fn none_has_parts(
   renamed: LaneSet,
   linked: [LaneSet],
@@ -87,11 +80,6 @@ proof fn none_has_parts(
       and none_has(dropped, lane)
       and none_has(added, lane)
       and none_has(lost, lane))
-
-  none_has_both([renamed], linked, lane)
-  none_has_both([renamed] + linked, dropped, lane)
-  none_has_both([renamed] + linked + dropped, added, lane)
-  none_has_both([renamed] + linked + dropped + added, lost, lane)
 }
 
 proof fn no_change_is_missed(

@@ -31,11 +31,7 @@ pub proof fn own_value_stays(source: Parameter, code: u16, target: Parameter, ne
 
   claim new_code == code
 
-  if not source.is_neutral(code) {
-    prove are_same(source.values, code, target.values, code)
-    same_is_nearest(source, code, target, code, new_code)
-    one_code_each(source, code, target, code, new_code)
-  }
+  if not source.is_neutral(code) { one_code_each(source, code, target, code, new_code) }
 }
 
 // Without substitutes, an option that isn't neutral can only have come from its namesake.
@@ -68,15 +64,6 @@ proof fn one_code_each(source: Parameter, code: u16, target: Parameter, first: u
   claim first == second
 
   if target.values is :number(range) { one_code_a_step(range.low_code, range.mask, first, second) }
-}
-
-// A value that the target has is its own nearest.
-proof fn same_is_nearest(source: Parameter, code: u16, target: Parameter, same: u16, nearest: u16) {
-  require source.is_sound(), target.is_sound(), target.values.include(same)
-  require are_same(source.values, code, target.values, same),
-    is_nearest(source, code, target, nearest)
-
-  claim are_same(source.values, code, target.values, nearest)
 }
 
 proof fn one_code_a_step(low_code: u16, mask: u16, first: u16, second: u16) {

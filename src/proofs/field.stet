@@ -54,20 +54,6 @@ pub proof fn changes_add_up(written: Field, first: [u8], second: [u8], third: [u
   require written.is_all_that_changed(first, second), written.is_all_that_changed(second, third)
 
   claim written.is_all_that_changed(first, third)
-
-  prove every at in 0..first.size {
-    if at == written.low_byte or at == written.high_byte {
-      agree_in(first[at], third[at], ~written.bits_in(at))
-    }
-  } by {
-    agreement_carries(first[at], second[at], third[at], ~written.bits_in(at))
-  }
-}
-
-proof fn agreement_carries(first: u8, second: u8, third: u8, bits: u8) {
-  require agree_in(first, second, bits), agree_in(second, third, bits)
-
-  claim agree_in(first, third, bits) by bits
 }
 
 // A field has a bit in each of its bytes.
@@ -99,14 +85,6 @@ proof fn no_common_bit_in(field: Field, other: Field, byte: Size) {
   } by {
     prove not (field.has_bit_at(8 * byte + bit) and other.has_bit_at(8 * byte + bit))
   }
-
-  masks_are_apart(field.bits_in(byte), other.bits_in(byte))
-}
-
-proof fn masks_are_apart(a: u8, b: u8) {
-  require every bit in 0..8 { not (has_bit(a, bit) and has_bit(b, bit)) }
-
-  claim a & b == 0 by bits
 }
 
 proof fn apart_bits_stay(before: u8, after: u8, written: u8, other: u8) {

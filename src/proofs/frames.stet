@@ -30,41 +30,6 @@ spec fn is_trailer(bytes: [u8], checksum: u32) -> Bool {
       == checksum
 }
 
-// One byte of what the tables give for the byte that's leaving the register.
-spec fn looked_up(leaving: u8, byte: Int) -> u8 {
-  require 0 <= byte < 4
-
-  low_steps[byte][Int(leaving & 15)] ^ high_steps[byte][Int(leaving >> 4)]
-}
-
-// Whether the tables feed `byte` to this register as the library's CRC does.
-spec fn is_step(a: u8, b: u8, c: u8, d: u8, byte: u8) -> Bool {
-  word(
-    b ^ looked_up(a ^ byte, 0),
-    c ^ looked_up(a ^ byte, 1),
-    d ^ looked_up(a ^ byte, 2),
-    looked_up(a ^ byte, 3),
-  ) == Crc.shift_bits(word(a, b, c, d) ^ u32(byte), polynomial, 8)
-}
-
-proof fn tables_step(a: u8, b: u8, c: u8, d: u8, byte: u8) {
-  claim is_step(a, b, c, d, byte)
-
-  crc.shift_byte_splits(word(a, b, c, d) ^ u32(byte), polynomial)
-  tables_are_right(a ^ byte)
-}
-
-proof fn tables_are_right(leaving: u8) {
-  claim word(
-    looked_up(leaving, 0),
-    looked_up(leaving, 1),
-    looked_up(leaving, 2),
-    looked_up(leaving, 3),
-  ) == Crc.shift_bits(u32(leaving), polynomial, 8) by {
-    cases leaving
-  }
-}
-
 // A dump is intact exactly when it has the right header and trailer, and only septets between them.
 proof fn parts_of_a_frame(bytes: [u8], header: Header, start: [u8], end: [u8]) {
   require bytes.size == dump.total_size(header.preset_size)

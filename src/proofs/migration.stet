@@ -70,7 +70,6 @@ proof fn one_more_default(plan: Plan, k: Int, earlier: [u8], after: [u8]) {
 
   claim has_defaults(plan, k + 1, after)
 
-  prove parameter.is_sound()
   rest_stays(plan.target, plan.added[k], earlier, after)
 }
 
@@ -123,8 +122,6 @@ proof fn link_is_right(plan: Plan, k: Int, before: [u8]) {
   claim becomes(from, from.code_in(before), to, new_code), new_code <= to.field.mask()
   claim link.is_inexact(before)
     == not are_same(from.values, from.code_in(before), to.values, new_code)
-
-  prove to.is_sound()
 }
 
 proof fn all_converted(plan: Plan, before: [u8], after: [u8]) {
