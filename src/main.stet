@@ -73,7 +73,11 @@ fn migrate(file: cli.File, options: Migrate) {
 fn write_results(plan: Plan, source: BankFile, file: cli.File, options: Migrate) -> Size {
   proved require identical(source.layout, plan.source)
 
-  claim before migrator.save { protect_inputs returned _ }
+  claim before migrator.save(_, _, out) {
+    io.is_same_file(out, file.path()) returned false
+      and io.is_same_file(out, options.from.path()) returned false
+      and io.is_same_file(out, options.to.path()) returned false
+  }
 
   // Nothing is reported until some pass has checked the whole bank.
   claim before migrator.print_report { BankFile.verify returned _ or migrator.save returned _ }
