@@ -76,20 +76,33 @@ A bank is a file of dumps, one for each preset. A dump has the model's id, its p
 
 ## What's proved and what's tested
 
-Proved:
-- The plain check of one dump's frame accepts every intact one, refuses any other, and can't crash. It reads a bank's first dump and words a refusal, and it's what the vector check is tested against.
-- Changing one byte of an intact dump never leaves it intact.
-- The arithmetic that clips one number gives the nearest value in the target's range, and tells exactly when that's a different value. The version for fields of up to eight bits gives the same answers. Reading a field as a number, and clipping a whole batch, are only tested.
+A dump is *sound* if it has the right marks, header, length and checksum for its place in the bank, no top bit set between the marks, and only values that its layout allows.
 
-Checked for every dump, as it's made: no payload byte has its top bit set.
+These are proved of the vector code that the program runs, for any layouts and any bytes:
 
-Only tested, by hand-worked cases, a separate encoder, and a plain model run on invented instruments:
-- A bank is accepted only if it's exactly its dumps, all present, in order and for the layout's model, each with the right marks, length and checksum, and no top bit set between the marks.
-- Each dump that's made for the target has an intact frame, and is at its place in the file.
-- A bank converted to its own model comes back byte for byte.
-- A preset is called unchanged exactly when its name and its active values are the same in both models.
-- The report has exactly the lines that it should, in order, whichever core wrote them.
-- Packing, field positions and choice codes are right, and the target gets only values that its layout allows.
-- A route never moves a different parameter than it did.
-- Sound banks are accepted, and those with a value outside their layout aren't.
-- The output is never half written, under simulated crashes and disk faults, and never replaces an input.
+| Rule | Where it's claimed |
+|-|-|
+| A batch of dumps is accepted exactly when each is sound, and only an accepted batch is converted. | `Run.load`, `Migration.convert` |
+| A bank that's opened is exactly as long as its dumps. The check of a whole bank, which comes before `show` and before a report with no `-o`, passes only if every one of them is sound. | `BankFile`, `BankFile.verify` |
+| Each piece of the new bank has a sound dump for the target at each of its places. So no payload byte has its top bit set, and the target is sent only values that its layout allows. | `Worker.write_piece`, `is_migrated` |
+| That dump comes from the one at the same place in the old bank. The name is cut or padded, a number becomes the nearest one in range, an option becomes its namesake, its substitute or the default, a neutral value stays neutral if the target has one, and an added parameter has its default. | `is_migration`, `becomes` |
+| For the bank's own model, each new dump is the old one, byte for byte. | `is_migrated` |
+| A preset is found to be unchanged exactly when it has the same name in both models, the same active parameters, and the same values in those. | `Changes.find`, `Changes.find_any`, `is_active` |
+| If a route's destination names a parameter afterward, the same route named the same parameter before. | `no_route_is_redirected` |
+| In a layout that's accepted, the fields are inside the preset and share no bit, each value has one code, and every default and substitute is a value. | `Layout` |
+| The plain check of one frame accepts every intact one, refuses any other, and can't crash. Changing one byte of an intact dump never leaves it intact. | `dump.verify`, `one_wrong_byte_shows` |
+| A save starts only after the output was found to be none of the inputs. A draft is renamed only after it's been filled and synced. | `write_results`, `draft.save` |
+
+Where the proofs stop:
+- **At the layout as it was read.** That a layout's text gives the places, codes and conditions that it says is only tested.
+- **At the joining of the pieces.** `-o` and `-q` check the bank as they convert it, on several cores. It's proved that they ask for enough pieces, that a piece is accepted only if its dumps are sound, and that a save gives out each piece once and writes it at its place. That the cores between them did every piece is checked at the end of each run, and that these parts fit together is tested. A save through a link or to a device uses the report's queue instead, which is only proved to give out its pieces in order.
+- **At the report's words.** The verdicts are proved. Printing them, the lines below them and the totals are only tested.
+- **At the file.** What's proved about a bank's file supposes that it doesn't change while it's read. Noticing a change is only tested.
+- **At a crash.** Apart from the plain check of a frame, nothing is proved to be free of panics, or to finish.
+
+Also only tested:
+- A sound bank is accepted as a whole, a valid layout is accepted, and a refusal names the right dump and reason.
+- The bits that no field covers are zero for another model.
+- The output is never half written, under simulated crashes and disk faults, and a link to an input counts as that input.
+
+The tests use hand-worked cases, a separate encoder, and a plain model of names and values. Every run compares the new bank and the whole report with that model's on 500 pairs of invented instruments, and on more that are generated. They have numbers of 1 to 16 bits with any range, choices of up to 256 options, and chains of conditions.
