@@ -87,6 +87,15 @@ test "migrate reports each preset, and saves the new bank if it's asked to" with
   })
 }
 
+test "a comment ends at a lone CR, so the parameters below it are migrated" with scenarios {
+  with_files(() => {
+    write_file("big", big_layout.replace("\n", " # mk II\r"))
+    write_file("small", small_layout.replace("\n", " # mk I\r"))
+    expect run_command("migrate bank --from big --to small -q -o new").stdout == totals
+    expect read_file_bytes("new") == plain.bank(1, [concat([[62], "Pad"]), concat([[114], "Org"])])
+  })
+}
+
 test "a damaged bank gets no report, and leaves the output as it was" with scenarios {
   with_files(() => {
     var bytes = big_bank()
