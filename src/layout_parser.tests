@@ -1,3 +1,5 @@
+import random
+import ./instruments
 import ./limits { Limits }
 
 fn parse_lines(lines: Str) -> Layout { parse("model Test id 1 size 8\n{lines}") }
@@ -155,4 +157,22 @@ test "a mistake comes with its line" {
     line_number: 3,
     message: "expected `model`, but found `name`",
   }
+}
+
+// What Unicode counts as the end of a line.
+const endings: List<Text> = ["\n", "\r\n", "\r", "\u{b}", "\u{c}", "\u{85}", "\u{2028}", "\u{2029}"]
+
+test "comments and the way that lines end change neither a layout nor a mistake's line" {
+  var rng = random.new(u64(each(0..100)))
+  (instrument, _) = instruments.invent_pair(edit rng)
+  bare = instrument.layout()
+  var text = ""
+  for line in bare.lines() {
+    comment = ["", "#", " # in µs…", "\t# ‧ [route m] # Å"][rng.below(4)]
+    text.add("{line}{comment}{endings[rng.below(endings.size)]}")
+  }
+
+  expect parse(text) == parse(bare)
+  expect parse(text + "numbr") fails BadLayout { line_number, .. }
+    and line_number == bare.lines().size + 1
 }
