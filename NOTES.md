@@ -24,6 +24,7 @@
 - If a route moves a neutral number and the target's neutral value differs, that's reported as clipped.
 - A route that loses its destination gets the neutral one, and its source and depth are converted as usual.
 - A destination can't have a substitute, or name a part of a route.
+- A layout's line, and so its comment, ends at LF, CR LF, CR or any other of Unicode's line breaks, including a form feed.
 - Two layouts are refused if they differ but share an id, if a name is a number in one and a choice in the other, or if it's part of a route in only one.
 - The new bank is saved before the report is printed. It replaces any file of that name, and can't go to a pipe.
 - In a printed name, a quote, a backslash and any byte that isn't printable ASCII appear as `\xNN`.

@@ -1,5 +1,6 @@
 // Reads a layout from its text, and refuses one that contradicts itself.
 
+import unicode
 import ./dump
 import ./field { Field }
 import ./layout {
@@ -16,7 +17,8 @@ pub data BadLayout { line_number: Int, message: Text }
 
 pub fn parse(text: Str) -> Layout fails BadLayout {
   var draft: Draft? = none
-  for index, line in text.trim_prefix("\u{feff}").lines() {
+  lines = text.trim_prefix("\u{feff}").replace("\r\n", "\n")
+  for index, line in unicode.split_where(lines, ends_line) {
     var line_words = Words.of(line)
     if line_words.remaining() == 0 { continue }
 
@@ -35,6 +37,11 @@ pub fn parse(text: Str) -> Layout fails BadLayout {
 
   finished = draft else fail BadLayout { line_number: 1, message: "the layout is empty" }
   finished.layout
+}
+
+// A line ends wherever an editor may show it to, or its comment would hide the lines below it.
+fn ends_line(c: Char) -> Bool {
+  c is '\n' | '\r' | '\u{b}' | '\u{c}' | '\u{85}' | '\u{2028}' | '\u{2029}'
 }
 
 type Draft {
