@@ -5,6 +5,7 @@ import ./bank_file
 import ./instruments
 import ./layout_parser { parse }
 import ./plain
+import ./layout
 
 with Fs, Disk, FileInfo, FileControl = FakeDisk.new()
 with Stdout, Console = FakeStdout.new()
@@ -229,4 +230,22 @@ test "no pass skips a dump, at either end of a batch, a piece or the bank" {
   expect print_report(plan, source) fails bank.BadBank(found) and found == damage
   expect save(plan, source, "new", false) fails bank.BadBank(found) and found == damage
   expect not io.exists("new")
+}
+
+// It has a number in every bit, and none of their values is another model's.
+fn dense_layout(id: Int, size: Int) -> layout.Layout {
+  (low, high) = (2 * id, 2 * id + 1)
+  numbers = List.filled_by(
+    8 * size,
+    i => "number n{i} {i / 8}.{i % 8}:1 {low}..{high} bias {-low} default {low}\n",
+  )
+  parse("model Dense id {id} size {size}\n{numbers.join("")}")
+}
+
+test "a piece of the report has under a million lines, even if every parameter is clipped" {
+  size = each(50, 2500)
+  plan = Plan(dense_layout(1, size), dense_layout(2, size))
+  lines = migrate_whole(plan, plain.bank(1, [List.filled(size, u8(0))])).report.lines()
+  expect lines.size == 1 + 8 * size
+  expect share_of_report(plan) * lines.size < 1_000_000
 }
