@@ -86,7 +86,7 @@ fn share_of_work(plan: Plan) -> Size {
 }
 
 fn share_of_report(plan: Plan) -> Size {
-  min(share_of_work(plan), sheets.most_presets(1 + plan.dropped.size + plan.added.size))
+  min(share_of_work(plan), sheets.most_presets(report.most_lines(plan)))
 }
 
 // One core's memory, which is reused for each of its runs.

@@ -188,6 +188,9 @@ fn compare_with_model(seed: u64) {
     expect verdicts[i]
       == "{i + 1} \"{patch.name}\": {if is_same { "unchanged" } else { "changed" }}"
 
+    // The memory that a report takes is limited by this count.
+    expect 1 + to.changes(from, patch).lines().size <= report.most_lines(plan)
+
     // A route that's still live moves what it moved before.
     for route in to.routes {
       if to.sound(adopted[i]).get("{route}.destination") is some(destination) {

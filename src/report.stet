@@ -68,6 +68,9 @@ pub fn Wording.write_batch(
   })
 }
 
+// The most lines that one preset can have.
+pub fn most_lines(plan: Plan) -> Size { 1 + plan.dropped.size + plan.added.size }
+
 pub fn summary(plan: Plan, count: Size, changed: Size) -> Text {
   presets = count.with_noun("preset", "presets")
   verdicts = "{(count - changed).with_commas()} unchanged, {changed.with_commas()} changed"
