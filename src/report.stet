@@ -68,8 +68,9 @@ pub fn Wording.write_batch(
   })
 }
 
-// The most lines that one preset can have.
-pub fn most_lines(plan: Plan) -> Size { 1 + plan.dropped.size + plan.added.size }
+// The most lines that one preset can have: its heading, a renaming, and one for each parameter. A
+// lost route's line takes the place of its parts'.
+pub fn most_lines(plan: Plan) -> Size { 2 + plan.links.size + plan.dropped.size + plan.added.size }
 
 pub fn summary(plan: Plan, count: Size, changed: Size) -> Text {
   presets = count.with_noun("preset", "presets")
