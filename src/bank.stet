@@ -29,7 +29,7 @@ pub spec fn Run.is_sound_at(self, index: PresetCount) -> Bool {
 pub spec fn is_sound(layout: Layout, bytes: [u8], index: PresetCount, count: PresetCount) -> Bool {
   opaque
 
-  dump.is_intact(bytes, layout.header(index, count))
+  dump.is_intact(bytes, Header { model: layout.id, preset_size: layout.preset_size, index, count })
     and layout.allows(dump.preset_in(bytes, layout.preset_size))
 }
 

@@ -49,7 +49,7 @@ pub spec fn is_migrated(
       target,
       preset_in(after, target.preset_size),
     )
-    and (not plan.is_same_model() or after == before)
+    and (source.id != target.id or after == before)
 }
 
 // If a route's destination names a parameter afterward, the source's route of the same name named
