@@ -67,7 +67,7 @@ Parameters, options and routes are matched by name, and a number has to be in th
 | substituted | An option became the target's substitute for it, or else its default. |
 | dropped, added | An active parameter is in only one of the models. An added one has its default. |
 | deactivated, activated | A parameter is in both models, but is active in only one. |
-| lost route | An active route does nothing in the target, and the line says why. |
+| lost route | An active route isn't active in the target, and the line says why. |
 | renamed | The name was cut to fit. |
 
 ## Dumps
@@ -95,9 +95,9 @@ These are proved of the vector code that the program runs, for any layouts and a
 
 Where the proofs stop:
 - **At the layout as it was read.** That a layout's text gives the places, codes and conditions that it says is only tested.
-- **At the joining of the pieces.** `-o` and `-q` check the bank as they convert it, on several cores. It's proved that they ask for enough pieces, that a piece is accepted only if its dumps are sound, and that a save gives out each piece once and writes it at its place. That the cores between them did every piece is checked at the end of each run, and that these parts fit together is tested. A save through a link or to a device uses the report's queue instead, which is only proved to give out its pieces in order.
+- **At the joining of the pieces.** `-o` and `-q` check the bank as they convert it, on several cores. It's proved that they ask for enough pieces, that a piece is accepted only if its dumps are sound, and that a save gives out each piece once and writes it at its place. That the cores between them did every piece is checked at the end of each run, and that these parts fit together is tested. A save through a link uses the report's queue instead, which is only proved to give out its pieces in order, and leaves the draft to Stet's library.
 - **At the report's words.** The verdicts are proved. Printing them, the lines below them and the totals are only tested.
-- **At the file.** What's proved about a bank's file supposes that it doesn't change while it's read. Noticing a change is only tested.
+- **At the file.** What's proved about a bank's file supposes that it doesn't change while it's read. Noticing a change is only tested, and goes by the file's size and time.
 - **At a crash.** Apart from the plain check of a frame, nothing is proved to be free of panics, or to finish.
 
 Also only tested:
